@@ -1,0 +1,116 @@
+// Exact fractions of any size. Slanted walls cross between grid points, and a sum over several such
+// crossings soon outgrows any fixed width.
+import big { Integer }
+
+// Always in lowest terms, so `==` compares values.
+pub type Fraction { pub readonly numerator: Integer, pub readonly denominator: Integer }
+  claim @denominator.value() > 0
+
+pub fn Fraction.whole(n: i128) -> Fraction {
+  claim result.numerator.value() == n and result.denominator.value() == 1
+
+  Fraction { numerator: Integer.from_i128(n), denominator: Integer.from_int(1) }
+}
+
+pub fn Fraction.new(numerator: i128, denominator: i128) -> Fraction {
+  require denominator > 0
+  claim result.equals_ratio(numerator, denominator)
+
+  Fraction.reduced(Integer.from_i128(numerator), Integer.from_i128(denominator))
+}
+
+pub fn Fraction.reduced(numerator: Integer, denominator: Integer) -> Fraction {
+  require denominator.sign() > 0
+  claim result.equals_ratio(numerator.value(), denominator.value())
+
+  common = common_factor(numerator, denominator)
+  Fraction {
+    numerator: divide_out(numerator, common),
+    denominator: divide_out(denominator, common),
+  }
+}
+
+pub spec fn Fraction.equals_ratio(self, numerator: Int, denominator: Int) -> Bool {
+  @numerator.value() * denominator == numerator * @denominator.value()
+}
+
+// The true order of two fractions, which claims use.
+pub spec fn Fraction.is_below(self, other: Fraction) -> Bool {
+  @numerator.value() * other.denominator.value() < other.numerator.value() * @denominator.value()
+}
+
+pub fn Fraction.is_less_than(self, other: Fraction) -> Bool {
+  claim result == @is_below(other)
+
+  @numerator.mul(other.denominator).compare(other.numerator.mul(@denominator)) < 0
+}
+
+pub fn Fraction.is_positive(self) -> Bool {
+  claim result == (@numerator.value() > 0)
+
+  @numerator.sign() > 0
+}
+
+// Only a factor that the denominators share can cancel (Knuth, TAOCP 4.5.1). Looking for no other
+// keeps it cheap to add a short fraction to a long total.
+pub fn Fraction.plus(self, other: Fraction) -> Fraction {
+  claim result.equals_ratio(
+    @numerator.value() * other.denominator.value() + other.numerator.value() * @denominator.value(),
+    @denominator.value() * other.denominator.value(),
+  )
+
+  common = common_factor(@denominator, other.denominator)
+  own_rest = divide_out(@denominator, common)
+  other_rest = divide_out(other.denominator, common)
+  sum = @numerator.mul(other_rest).add(other.numerator.mul(own_rest))
+  cancelled = common_factor(sum, common)
+  Fraction {
+    numerator: divide_out(sum, cancelled),
+    denominator: own_rest.mul(divide_out(other.denominator, cancelled)),
+  }
+}
+
+pub fn Fraction.minus(self, other: Fraction) -> Fraction {
+  claim result.equals_ratio(
+    @numerator.value() * other.denominator.value() - other.numerator.value() * @denominator.value(),
+    @denominator.value() * other.denominator.value(),
+  )
+
+  @plus(Fraction { numerator: other.numerator.neg(), denominator: other.denominator })
+}
+
+pub fn Fraction.times(self, other: Fraction) -> Fraction {
+  claim result.equals_ratio(
+    @numerator.value() * other.numerator.value(),
+    @denominator.value() * other.denominator.value(),
+  )
+
+  Fraction.reduced(@numerator.mul(other.numerator), @denominator.mul(other.denominator))
+}
+
+pub fn Fraction.divided_by(self, divisor: Fraction) -> Fraction {
+  require divisor.is_positive()
+  claim result.equals_ratio(
+    @numerator.value() * divisor.denominator.value(),
+    @denominator.value() * divisor.numerator.value(),
+  )
+
+  Fraction.reduced(@numerator.mul(divisor.denominator), @denominator.mul(divisor.numerator))
+}
+
+// Prints as 7/2, or as 3 if it's a whole number.
+pub Fraction is Shown {
+  fn text(self) -> Text {
+    if @denominator.to_int() == 1 { "{@numerator}" } else { "{@numerator}/{@denominator}" }
+  }
+}
+
+fn common_factor(a: Integer, b: Integer) -> Integer { a.magnitude.gcd(b.magnitude).to_integer() }
+
+fn divide_out(n: Integer, factor: Integer) -> Integer {
+  claim factor.value() != 0 and result.value() * factor.value() == n.value()
+
+  division = n.div_rem_truncated(factor) else panic("a common factor is never zero")
+  if not division.remainder.is_zero() { panic("a common factor leaves no remainder") }
+  division.quotient
+}
