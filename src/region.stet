@@ -38,6 +38,16 @@ pub fn Region.reversed(self) -> Region {
   Region { walls: @walls.map(wall => Wall { start: wall.end, end: wall.start }), bounds: @bounds }
 }
 
+// Returns one region with all the walls of `parts`, so that their depths add up.
+pub fn Region.combined(parts: [Region]) -> Region {
+  require parts.size > 0
+
+  Region {
+    walls: parts.flat_map(part => part.walls),
+    bounds: Bounds.around(parts.map(part => part.bounds)),
+  }
+}
+
 pub fn Region.area(self) -> Fraction {
   var area = Fraction.whole(0)
   for wall in @walls { area = area.plus(wall.shoelace_term()) }
