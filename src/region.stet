@@ -72,6 +72,25 @@ fn Region.terms_inside(self, other: Region, nudge: Nudge) -> Fraction {
   total
 }
 
+// Returns the area of the ground that's in at least one of the regions, none of which may have a
+// depth other than 0 or 1. That ground is surrounded by the parts of walls that are inside no other
+// region. Each region is nudged further than those before it.
+pub fn covered_area(regions: [Region]) -> Fraction {
+  var total = Fraction.whole(0)
+  for at, neighbors in grid.find_neighbors(regions.map(region => region.bounds)) {
+    for wall in regions[at].walls {
+      var passage = Passage {}
+      for other in neighbors {
+        passage.add(wall, regions[other], if at > other { :forward } else { :back })
+      }
+
+      total = total.plus(wall.shoelace_term().times(passage.share_outside()))
+    }
+  }
+
+  total
+}
+
 // Which way something is nudged, as seen from what it's compared with.
 table Nudge | sign: Int {
   forward   | 1
@@ -117,6 +136,19 @@ fn Passage.mean_depth(self) -> Fraction {
   }
 
   mean
+}
+
+// Returns how much of the wall is at depth 0.
+fn Passage.share_outside(take self) -> Fraction {
+  @crossings.sort_with((a, b) => a.along.is_less_than(b.along))
+  var share = Fraction.whole(0), reached = Fraction.whole(0), depth = @start_depth
+  for crossing in @crossings {
+    if depth == 0 { share = share.plus(crossing.along.minus(reached)) }
+    reached = crossing.along
+    depth += crossing.depth_change
+  }
+
+  if depth == 0 { share.plus(Fraction.whole(1).minus(reached)) } else { share }
 }
 
 fn Wall.bounds(self) -> Bounds { Bounds.between(@start, @end) }

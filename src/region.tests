@@ -52,3 +52,20 @@ test "the same holds anywhere on the grid" (corners: [Point; 4], other_corners: 
   expect Region.inside(corners).shared_area(Region.inside(other_corners))
     == area_where(cells, depths => depths[0] * depths[1])
 }
+
+test "ground that's covered twice counts once" {
+  house = Region.inside(rectangle(0, 0, 4, 4))
+  expect covered_area([]) == Fraction.whole(0)
+  expect covered_area([house, house, house]) == Fraction.whole(16)
+  expect covered_area([house, Region.inside(rectangle(4, 0, 5, 4))]) == Fraction.whole(20)
+  expect covered_area([house, Region.inside(rectangle(2, 0, 5, 4)), house]) == Fraction.whole(20)
+}
+
+test "covered ground agrees with the slab model" (rings: [Ring; 5]) {
+  corner_lists = rings.map(ring => ring.points()).filter(corners => {
+    cut_into_cells([corners]).all(cell => 0 <= cell.depths[0] <= 1)
+  })
+
+  expect covered_area(corner_lists.map(corners => Region.inside(corners)))
+    == area_where(cut_into_cells(corner_lists), depths => if depths.has(1) { 1 } else { 0 })
+}
