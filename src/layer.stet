@@ -1,0 +1,109 @@
+// Reads one volunteer's buildings from a GeoJSON FeatureCollection.
+import json
+import ./grid { Point, max_coordinate }
+import ./outline { Outline, Polygon }
+
+// `crs` is the JSON that names the grid, if the file has any.
+pub data Layer { crs: json.Tree?, buildings: List<Building> }
+
+// `members` are those of the feature other than its id and properties, such as its geometry. They
+// and the properties are kept to be written out again.
+pub data Building { id: Text, outline: Outline, members: List<Member>, properties: List<Member> }
+pub data Member { name: Text, value_json: Text }
+
+// Every faulty feature is listed, so that they can all be mended before the next run.
+pub data BadLayer { problems: List<Text> }
+
+pub fn parse(source: [u8]) -> Layer {
+  parse_collection(json.parse(source).root()) catch json.Error(e) {
+    fail BadLayer { problems: [e.public_message()] }
+  }
+}
+
+fn parse_collection(root: json.Node) -> Layer {
+  if root.at("type").text() != "FeatureCollection" {
+    fail root.at("type").error("must be FeatureCollection")
+  }
+
+  var buildings = List<Building>(), problems = List<Text>(), ids = Set<Text>()
+  for at, feature in root.at("features").items().list() {
+    id = parse_id(feature.at("id"), at) catch e {
+      problems.push(e.public_message())
+      continue
+    }
+
+    if ids.has(id) {
+      problems.push("building {id}: an earlier building has the same id")
+    }
+
+    ids.add(id)
+    buildings.push(parse_building(feature, id)) catch e {
+      problems.push(match e {
+        json.Error(error) => "building {id}: {error.public_message()}"
+        outline.Flaw(flaw) => "building {id}: {flaw.message}"
+      })
+    }
+  }
+
+  if not problems.is_empty() { fail BadLayer { problems } }
+  Layer { crs: if root.at("crs").has_value() { root.at("crs").tree() } else { none }, buildings }
+}
+
+// A feature with no id is called by its place in the file, counting from 1.
+fn parse_id(id: json.Node, at: Size) -> Text {
+  match id.value() {
+    :text(written) | :number(written) => written
+    :missing | :null => "#{at + 1}"
+    else => fail id.error("must be a string or a number")
+  }
+}
+
+fn parse_building(feature: json.Node, id: Str) -> Building {
+  if feature.at("type").text() != "Feature" { fail feature.at("type").error("must be Feature") }
+
+  properties = feature.at("properties")
+  Building {
+    id,
+    outline: Outline(parse_geometry(feature.at("geometry"))),
+    members: members_except(feature, ["id", "properties"]),
+    properties: if properties.has_value() { members_except(properties, []) } else { [] },
+  }
+}
+
+fn members_except(object: json.Node, names: [Str]) -> List<Member> {
+  wanted = object.entries().filter(entry => not names.has(entry.name))
+  wanted.map(entry => Member { name: entry.name, value_json: entry.value.json() })
+}
+
+fn parse_geometry(geometry: json.Node) -> List<Polygon> {
+  coordinates = geometry.at("coordinates")
+  match geometry.at("type").text() {
+    "Polygon" => [parse_polygon(coordinates)]
+    "MultiPolygon" => coordinates.items().map(polygon => parse_polygon(polygon))
+    else => fail geometry.at("type").error("must be Polygon or MultiPolygon")
+  }
+}
+
+fn parse_polygon(polygon: json.Node) -> Polygon {
+  var rings = polygon.list(min_items: 1, f: ring => parse_ring(ring))
+  shell = rings.remove(0)
+  Polygon { shell, holes: rings }
+}
+
+fn parse_ring(ring: json.Node) -> List<Point> {
+  var corners = ring.list(min_items: 4, f: position => parse_point(position))
+  last = corners.pop()
+  if last != corners[0] { fail ring.error("must end where it starts") }
+  corners
+}
+
+// A third number is a height, which plays no part in an area.
+fn parse_point(position: json.Node) -> Point {
+  Point { x: parse_coordinate(position.item(0)), y: parse_coordinate(position.item(1)) }
+}
+
+fn parse_coordinate(number: json.Node) -> grid.Coordinate {
+  number.decimal(-max_coordinate, max_coordinate, places: 0) catch _ {
+    fail number.error("must be a whole number from -10^18 to 10^18")
+  }
+}

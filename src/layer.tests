@@ -1,0 +1,86 @@
+const triangle = "[[0,0],[3,0],[0,3],[0,0]]"
+
+fn collection(features: [Text]) -> Text {
+  `{"type":"FeatureCollection","features":[` + features.join(",") + "]}"
+}
+
+fn feature(members: Str, coordinates: Str, kind: Str = "Polygon") -> Text {
+  geometry = json.object().text("type", kind).raw("coordinates", coordinates).finish()
+  `{"type":"Feature",` + members + `"geometry":` + geometry + "}"
+}
+
+fn problems_in(source: Str) -> List<Text> {
+  _ = parse(source) catch e { return e.problems }
+  []
+}
+
+fn problems_with(coordinates: Str, kind: Str = "Polygon") -> List<Text> {
+  problems_in(collection([feature("", coordinates, kind)]))
+}
+
+test "reads ids, properties, courtyards and parts" {
+  layer = parse(collection([
+    feature(`"id":"mill","properties":{"damage": [1, 2.50]},`, "[{triangle}]"),
+    feature(`"id":7,"properties":null,`, "[[[0,0],[9,0],[0,9],[0,0]],{triangle}]"),
+    feature("", "[[{triangle}],[[[5.0,0,2.5],[1e1,0,2.5],[5,-2,3],[5,0,2.5]]]]", "MultiPolygon"),
+  ]))
+  expect layer.buildings.map(building => "{building.id} {building.outline.area}")
+    == ["mill 9/2", "7 36", "#3 19/2"]
+  expect layer.buildings[0].properties == [Member { name: "damage", value_json: "[1,2.50]" }]
+  expect layer.crs is none
+  expect parse(collection([])).buildings.is_empty()
+}
+
+test "a coordinate is never rounded" {
+  reason = "must be a whole number from -10^18 to 10^18"
+  for x in ["0.5", "1.0000000000000000001", "1000000000000000001", "-1e19", "null"] {
+    expect problems_with("[[[0,0],[{x},0],[0,3],[0,0]]]")
+      == [`building #1: "features[0].geometry.coordinates[0][1][0]": ` + reason]
+  }
+
+  expect problems_with("[[[0,0],[-1e18,0],[0,1000000000000000000],[0,0]]]") == []
+}
+
+test "a geometry has to be closed rings" {
+  place = `building #1: "features[0].geometry`
+  expect problems_with("[[[0,0],[3,0],[3,3],[0,3]]]")
+    == ["{place}.coordinates[0]\": must end where it starts"]
+  expect problems_with("[[]]") == ["{place}.coordinates[0]\": must have 4 or more items"]
+  expect problems_with("[]") == ["{place}.coordinates\": must have 1 or more items"]
+  expect problems_with("[1,2]", "Point") == ["{place}.type\": must be Polygon or MultiPolygon"]
+}
+
+test "every faulty building is listed" {
+  expect problems_in(collection([
+    feature(`"id":1,`, "[[[0,0],[4,4],[4,0],[0,4],[0,0]]]"),
+    feature(`"id":2,`, "[{triangle}]"),
+    feature(`"id":"2",`, "[{triangle}]"),
+    feature(`"id":true,`, "[{triangle}]"),
+    `{"type":"Polygon"}`,
+  ]))
+    == [
+      "building 1: the outline crosses itself",
+      "building 2: an earlier building has the same id",
+      `"features[3].id": must be a string or a number`,
+      `building #5: "features[4].type": must be Feature`,
+    ]
+}
+
+test "a file has to be a FeatureCollection" {
+  expect problems_in(feature("", "[{triangle}]")) == [`"type": must be FeatureCollection`]
+  expect problems_in(`{"type":"FeatureCollection"}`) == [`"features": is needed`]
+}
+
+test "a damaged file is read whole or refused with a reason" (position: u16, new_byte: u8?) {
+  whole = collection([feature(`"id":1,"properties":{"a":1},`, "[[{triangle}]]", "MultiPolygon")])
+  var source = copy whole.bytes
+  at = Int(position) % source.size
+  if new_byte is some(byte) { source[at] = byte } else { source.truncate(at) }
+
+  layer = parse(source) catch e {
+    expect not e.problems.is_empty()
+    return
+  }
+
+  expect layer.buildings.size == 1
+}
