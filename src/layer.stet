@@ -3,24 +3,34 @@ import json
 import ./grid { Point, max_coordinate }
 import ./outline { Outline, Polygon }
 
+// Which of the two files a building came from.
+pub type Source = first | second
+
 // `crs` is the JSON that names the grid, if the file has any.
 pub data Layer { crs: json.Tree?, buildings: List<Building> }
 
 // `members` are those of the feature other than its id and properties, such as its geometry. They
 // and the properties are kept to be written out again.
-pub data Building { id: Text, outline: Outline, members: List<Member>, properties: List<Member> }
+pub data Building {
+  source: Source,
+  id: Text,
+  outline: Outline,
+  members: List<Member>,
+  properties: List<Member>,
+}
+
 pub data Member { name: Text, value_json: Text }
 
 // Every faulty feature is listed, so that they can all be mended before the next run.
 pub data BadLayer { problems: List<Text> }
 
-pub fn parse(source: [u8]) -> Layer {
-  parse_collection(json.parse(source).root()) catch json.Error(e) {
+pub fn parse(contents: [u8], source: Source) -> Layer {
+  parse_collection(json.parse(contents).root(), source) catch json.Error(e) {
     fail BadLayer { problems: [e.public_message()] }
   }
 }
 
-fn parse_collection(root: json.Node) -> Layer {
+fn parse_collection(root: json.Node, source: Source) -> Layer {
   if root.at("type").text() != "FeatureCollection" {
     fail root.at("type").error("must be FeatureCollection")
   }
@@ -37,7 +47,7 @@ fn parse_collection(root: json.Node) -> Layer {
     }
 
     ids.add(id)
-    buildings.push(parse_building(feature, id)) catch e {
+    buildings.push(parse_building(feature, source, id)) catch e {
       problems.push(match e {
         json.Error(error) => "building {id}: {error.public_message()}"
         outline.Flaw(flaw) => "building {id}: {flaw.message}"
@@ -58,11 +68,12 @@ fn parse_id(id: json.Node, at: Size) -> Text {
   }
 }
 
-fn parse_building(feature: json.Node, id: Str) -> Building {
+fn parse_building(feature: json.Node, source: Source, id: Str) -> Building {
   if feature.at("type").text() != "Feature" { fail feature.at("type").error("must be Feature") }
 
   properties = feature.at("properties")
   Building {
+    source,
     id,
     outline: Outline(parse_geometry(feature.at("geometry"))),
     members: members_except(feature, ["id", "properties"]),

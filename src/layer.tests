@@ -9,8 +9,8 @@ fn feature(members: Str, coordinates: Str, kind: Str = "Polygon") -> Text {
   `{"type":"Feature",` + members + `"geometry":` + geometry + "}"
 }
 
-fn problems_in(source: Str) -> List<Text> {
-  _ = parse(source) catch e { return e.problems }
+fn problems_in(contents: Str) -> List<Text> {
+  _ = parse(contents, :first) catch e { return e.problems }
   []
 }
 
@@ -19,16 +19,19 @@ fn problems_with(coordinates: Str, kind: Str = "Polygon") -> List<Text> {
 }
 
 test "reads ids, properties, courtyards and parts" {
-  layer = parse(collection([
-    feature(`"id":"mill","properties":{"damage": [1, 2.50]},`, "[{triangle}]"),
-    feature(`"id":7,"properties":null,`, "[[[0,0],[9,0],[0,9],[0,0]],{triangle}]"),
-    feature("", "[[{triangle}],[[[5.0,0,2.5],[1e1,0,2.5],[5,-2,3],[5,0,2.5]]]]", "MultiPolygon"),
-  ]))
+  layer = parse(
+    collection([
+      feature(`"id":"mill","properties":{"damage": [1, 2.50]},`, "[{triangle}]"),
+      feature(`"id":7,"properties":null,`, "[[[0,0],[9,0],[0,9],[0,0]],{triangle}]"),
+      feature("", "[[{triangle}],[[[5.0,0,2.5],[1e1,0,2.5],[5,-2,3],[5,0,2.5]]]]", "MultiPolygon"),
+    ]),
+    :first,
+  )
   expect layer.buildings.map(building => "{building.id} {building.outline.area}")
     == ["mill 9/2", "7 36", "#3 19/2"]
   expect layer.buildings[0].properties == [Member { name: "damage", value_json: "[1,2.50]" }]
   expect layer.crs is none
-  expect parse(collection([])).buildings.is_empty()
+  expect parse(collection([]), :first).buildings.is_empty()
 }
 
 test "a coordinate is never rounded" {
@@ -73,11 +76,11 @@ test "a file has to be a FeatureCollection" {
 
 test "a damaged file is read whole or refused with a reason" (position: u16, new_byte: u8?) {
   whole = collection([feature(`"id":1,"properties":{"a":1},`, "[[{triangle}]]", "MultiPolygon")])
-  var source = copy whole.bytes
-  at = Int(position) % source.size
-  if new_byte is some(byte) { source[at] = byte } else { source.truncate(at) }
+  var contents = copy whole.bytes
+  at = Int(position) % contents.size
+  if new_byte is some(byte) { contents[at] = byte } else { contents.truncate(at) }
 
-  layer = parse(source) catch e {
+  layer = parse(contents, :first) catch e {
     expect not e.problems.is_empty()
     return
   }
