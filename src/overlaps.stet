@@ -18,6 +18,10 @@ pub type Overlap {
 
 pub fn Overlap.involves(self, building: Int) -> Bool { @one == building or @other == building }
 
+pub fn Overlap.partner_of(self, building: Int) -> Size {
+  if building == @one { @other } else { @one }
+}
+
 pub spec fn are_among(overlaps: [Overlap], count: Int) -> Bool {
   every pair in overlaps { pair.other < count }
 }
