@@ -36,6 +36,7 @@ pub spec fn Fraction.equals_ratio(self, numerator: Int, denominator: Int) -> Boo
 
 // The true order of two fractions, which claims use.
 pub spec fn Fraction.is_below(self, other: Fraction) -> Bool {
+  opaque
   @numerator.value() * other.denominator.value() < other.numerator.value() * @denominator.value()
 }
 
@@ -113,4 +114,9 @@ fn divide_out(n: Integer, factor: Integer) -> Integer {
   division = n.div_rem_truncated(factor) else panic("a common factor is never zero")
   if not division.remainder.is_zero() { panic("a common factor leaves no remainder") }
   division.quotient
+}
+
+// Whatever a third fraction is, it's above the lower of two or below the higher. A sort needs this.
+pub proof fn order_has_no_gap(low: Fraction, high: Fraction, third: Fraction) {
+  claim if low.is_below(high) { low.is_below(third) or third.is_below(high) }
 }

@@ -1,0 +1,184 @@
+// Compares the two volunteers' buildings, and sorts them into the kept, the replaced and the queue.
+import ./disputes { Dispute }
+import ./fates { Decisions, Fate }
+import ./fraction
+import ./layer { Building, Source }
+import ./matching
+import ./overlaps { Overlap }
+import ./threshold { Threshold }
+
+// Buildings are given by their positions in the list that was compared.
+pub data Review {
+  pairs: List<Overlap>,
+  matches: List<Size?>,
+  kept: List<Size>,
+  replaced: List<Replacement>,
+  queue: List<Dispute>,
+}
+
+pub data Replacement { building: Size, pair: Size }
+
+pub spec fn Review.appearances(self, building: Int) -> Int {
+  @kept.count(each => each == building)
+    + @replaced.count(each => each.building == building)
+    + times_queued(@queue, building)
+}
+
+spec fn times_queued(queue: [Dispute], building: Int) -> Int {
+  queue.sum(dispute => dispute.members.count(each => each == building))
+}
+
+pub spec fn is_most_disputed_first(queue: [Dispute]) -> Bool {
+  every at in 1..queue.size { not queue[at - 1].disputed.is_below(queue[at].disputed) }
+}
+
+pub fn compare(buildings: [Building], threshold: Threshold, keep: Source) -> Review {
+  // Every building appears once among the kept, replaced or queued.
+  claim every building in 0..buildings.size { result.appearances(building) == 1 }
+
+  // A building is only replaced by its match, which is kept.
+  claim every each in result.replaced {
+    matching.is_match(buildings, result.pairs, threshold, each.pair)
+      and result.pairs[each.pair].involves(each.building)
+      and result.kept.has(result.pairs[each.pair].partner_of(each.building))
+  }
+
+  // No overlapping pair is left in the merged layer.
+  claim every pair in result.pairs {
+    not result.kept.has(pair.one) or not result.kept.has(pair.other)
+  }
+
+  // The queue is in order, provided that there's memory enough to compare any two of its areas.
+  claim if every a in result.queue {
+    every b in result.queue { b.disputed.is_less_than(a.disputed) returns _ }
+  } {
+    is_most_disputed_first(result.queue)
+  }
+
+  pairs = overlaps.find_overlaps(buildings)
+  decisions = fates.decide(buildings, pairs, threshold, keep)
+  var queue = list_disputes(buildings, pairs, decisions, threshold)
+  rank(edit queue)
+  Review {
+    pairs,
+    matches: decisions.matches,
+    kept: list_kept(decisions.fates),
+    replaced: list_replaced(decisions.fates),
+    queue,
+  }
+}
+
+fn list_kept(decided: [Fate]) -> List<Size> {
+  claim every building, fate in decided {
+    result.count(each => each == building) == if fate is :kept { 1 } else { 0 }
+  }
+
+  var kept = List<Size>()
+  for building, fate in decided {
+    invariant every other, its_fate in decided {
+      kept.count(each => each == other)
+        == if other < building and its_fate is :kept { 1 } else { 0 }
+    }
+
+    if fate is :kept { kept.push(building) }
+  }
+
+  kept
+}
+
+fn list_replaced(decided: [Fate]) -> List<Replacement> {
+  claim every building, fate in decided {
+    result.count(each => each.building == building) == if fate is :replaced(_) { 1 } else { 0 }
+  }
+
+  claim every each in result { decided.get(each.building) == :replaced(each.pair) }
+
+  var replaced = List<Replacement>()
+  for building, fate in decided {
+    if fate is :replaced(pair) { replaced.push(Replacement { building, pair }) }
+  }
+
+  replaced
+}
+
+fn list_disputes(
+  buildings: [Building],
+  pairs: [Overlap],
+  decisions: Decisions,
+  threshold: Threshold,
+) -> List<Dispute> {
+  proved require decisions.groups.size == decisions.fates.size
+  claim every building, fate in decisions.fates {
+    times_queued(result, building) == if fate is :queued { 1 } else { 0 }
+  }
+
+  pairs_by_group = pairs.group_by(pair => decisions.groups[pair.one])
+  var queue = List<Dispute>()
+  for group, members in list_queued_by_group(decisions) {
+    invariant every building, fate in decisions.fates {
+      times_queued(queue, building)
+        == if fate is :queued and decisions.groups[building] < group { 1 } else { 0 }
+    }
+
+    if members.is_empty() { continue }
+    own_pairs = pairs_by_group.get(group) else panic("a queued group has an overlap")
+    queue.push(disputes.describe(buildings, members, own_pairs, threshold))
+  }
+
+  queue
+}
+
+fn list_queued_by_group(decisions: Decisions) -> List<List<Size>> {
+  var queued = List.filled(decisions.groups.size, List<Size>())
+  for at, fate in decisions.fates {
+    invariant every group, members in queued {
+      every building in 0..decisions.fates.size {
+        members.count(each => each == building)
+          == if building < at
+              and decisions.fates[building] is :queued
+              and decisions.groups[building] == group {
+                1
+              } else {
+                0
+              }
+      }
+    }
+
+    invariant every building in 0..at {
+      if decisions.fates[building] is :queued { decisions.groups[building] < queued.size }
+    }
+
+    if fate is :queued { queued[decisions.groups[at]].push(at) }
+  }
+
+  queued
+}
+
+// The sort is stable, so ties stay in the order of their first buildings.
+fn rank(edit queue: List<Dispute>) {
+  claim if every a in old queue {
+    every b in old queue { b.disputed.is_less_than(a.disputed) returns _ }
+  } {
+    is_most_disputed_first(queue)
+  }
+
+  claim every building: Int {
+    times_queued(queue, building) == times_queued(old queue, building)
+  }
+
+  prove is_strict_weak_order(queue, (a, b) => b.disputed.is_below(a.disputed)) by {
+    prove every a in queue {
+      every b in queue {
+        every c in queue {
+          if c.disputed.is_below(a.disputed) {
+            c.disputed.is_below(b.disputed) or b.disputed.is_below(a.disputed)
+          }
+        }
+      }
+    } by {
+      fraction.order_has_no_gap(c.disputed, a.disputed, b.disputed)
+    }
+  }
+
+  queue.sort_with((a, b) => b.disputed.is_less_than(a.disputed))
+}
