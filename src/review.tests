@@ -1,4 +1,5 @@
-import ./street { house }
+import ./squares { Plot, Tenths }
+import ./street { block, house }
 
 test "the queue starts with the most disputed ground, and ties keep their order" {
   review = compare(
@@ -18,4 +19,51 @@ test "the queue starts with the most disputed ground, and ties keep their order"
   )
   expect review.queue.map(each => "{each.members} {each.kind.name} {each.disputed}")
     == ["[3, 8] conflict 180", "[1, 7] conflict 100", "[2, 6] conflict 100", "[0, 4, 5] split 0"]
+}
+
+fn expect_as_in_model(plots: [Plot], tenths: Tenths, keep: Source) {
+  buildings = plots.map(plot => {
+    block(plot.source, plot.left, plot.bottom, plot.left + plot.width, plot.bottom + plot.depth)
+  })
+
+  review = compare(buildings, Threshold.read("{tenths}/10") else panic("it's in range"), keep)
+  expected = squares.expected_outcome(plots, tenths, keep)
+
+  expect review.kept.map(at => Int(at)) == expected.kept
+  expect review.replaced.map(each => {
+    (Int(each.building), Int(review.pairs[each.pair].partner_of(each.building)))
+  }) == expected.replaced_by
+
+  expect review.queue.map(each => "{each.members} {each.kind.name} {each.disputed}")
+    == expected.queue.map(each => "{each.members} {each.kind} {each.disputed}")
+}
+
+type Plots = List<Plot> where it.size <= 8
+
+test "any rectangles are sorted as in the model" (plots: Plots, tenths: Tenths, keep: Source) {
+  expect_as_in_model(plots, tenths, keep)
+}
+
+// Cuts a street that's 5 long into houses, with a wall wherever `walls` has a bit set.
+fn terrace(source: Source, start: Int, walls: Int) -> List<Plot> {
+  var plots = List<Plot>(), left = 0
+  for right in 1..=5 {
+    if right < 5 and (walls >> (right - 1)) & 1 == 0 { continue }
+    plots.push(Plot { source, left: start + left, width: right - left, bottom: 0, depth: 2 })
+    left = right
+  }
+
+  plots
+}
+
+// Random rectangles seldom make ties, splits or rows of duplicates, which are common here.
+test "every way of drawing a short terrace twice is sorted as in the model" {
+  for first_walls in 0..16 {
+    for second_walls in 0..16 {
+      for start in 0..=1 {
+        plots = terrace(:first, 0, first_walls) + terrace(:second, start, second_walls)
+        for tenths in [3, 5, 8] { expect_as_in_model(plots, tenths, :second) }
+      }
+    }
+  }
 }
