@@ -106,6 +106,16 @@ pub Fraction is Shown {
   }
 }
 
+// Rounds to two decimal places, for people to read.
+pub fn Fraction.approximate(self) -> Text {
+  require not @numerator.negative
+
+  hundredths = @numerator.mul_int(100).div_rounded(@denominator, :half_even)
+    else panic("a denominator is never zero")
+  digits = hundredths.decimal().pad_start(3, '0')
+  "{digits[..digits.size - 2]}.{digits[digits.size - 2..]}"
+}
+
 fn common_factor(a: Integer, b: Integer) -> Integer { a.magnitude.gcd(b.magnitude).to_integer() }
 
 fn divide_out(n: Integer, factor: Integer) -> Integer {

@@ -35,3 +35,9 @@ test "a sum may outgrow 128 bits" {
   for n in 1..=100 { total = total.minus(Fraction(1, n)) }
   expect total == Fraction.whole(0)
 }
+
+test "an approximation has two places" {
+  expect Fraction.whole(0).approximate() == "0.00"
+  expect Fraction(1, 15).approximate() == "0.07"
+  expect Fraction(2999, 300).approximate() == "10.00"
+}

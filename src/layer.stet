@@ -21,6 +21,9 @@ pub data Building {
 
 pub data Member { name: Text, value_json: Text }
 
+// The volunteers may have used the same ids, so a name includes the source.
+pub fn Building.name(self) -> Text { "{@source.name}/{@id}" }
+
 // Every faulty feature is listed, so that they can all be mended before the next run.
 pub data BadLayer { problems: List<Text> }
 

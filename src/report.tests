@@ -1,0 +1,81 @@
+import ./street { house }
+import ./threshold
+
+fn contents_of(name: Str, buildings: [Building], crs: json.Tree? = none) -> Text {
+  written = files(buildings, review.compare(buildings, threshold.usual, :first), crs)
+  written.first_where(file => file.name == name)?.contents else panic("no such file")
+}
+
+fn town() -> List<Building> {
+  [
+    house(:first, 0, 10),
+    house(:first, 20, 40),
+    house(:first, 50, 60),
+    house(:second, 1, 11),
+    house(:second, 20, 30),
+    house(:second, 30, 40),
+    house(:second, 55, 65),
+    house(:second, 65, 70),
+  ]
+}
+
+fn ids_and_labels(name: Str) -> List<Text> {
+  json.parse(contents_of(name, town())).at("features").items().map(each => {
+    "{each.at("id").text()} {each.at("properties").json().replace("\"", "").replace("review_", "")}"
+  })
+}
+
+test "each building is in one layer, with its labels" {
+  expect ids_and_labels("merged.geojson")
+    == [`first/0-10 {source:first}`, `second/65-70 {source:second}`]
+  expect ids_and_labels("replaced.geojson")
+    == [`second/1-11 {source:second,replaced_by:first/0-10}`]
+  expect ids_and_labels("queued.geojson") == [
+    `first/50-60 {source:first,rank:1,kind:conflict}`,
+    `second/55-65 {source:second,rank:1,kind:conflict}`,
+    `first/20-40 {source:first,rank:2,kind:split}`,
+    `second/20-30 {source:second,rank:2,kind:split}`,
+    `second/30-40 {source:second,rank:2,kind:split}`,
+  ]
+}
+
+test "the tables list the queue and every overlap" {
+  expect contents_of("queue.csv", town()).lines() == [
+    "rank,kind,disputed_area,rounded,buildings",
+    "1,conflict,100,100.00,first/50-60 second/55-65",
+    "2,split,0,0.00,first/20-40 second/20-30 second/30-40",
+  ]
+  expect contents_of("overlaps.csv", town()).lines() == [
+    "one,other,shared_area,score,is_match",
+    "first/0-10,second/1-11,90,9/11,true",
+    "first/20-40,second/20-30,100,1/2,false",
+    "first/20-40,second/30-40,100,1/2,false",
+    "first/50-60,second/55-65,50,1/3,false",
+  ]
+}
+
+test "a feature keeps what it came with, apart from old labels" {
+  geometry = `"geometry":{"type":"Polygon","coordinates":[[[0,0],[0,3.0],[3,0],[0,0]]]}`
+  given = `{"type":"FeatureCollection","crs":{"type":"name"},"features":[{"type":"Feature","id":1,`
+    + `"properties":{"note":"é\n","depth":1.50,"review_rank":4,"review_source":"second"},`
+    + `"by":"Ana",`
+    + geometry
+    + "}]}"
+  parsed = layer.parse(given, :first)
+  expect contents_of("merged.geojson", parsed.buildings, parsed.crs).lines() == [
+    `{"type":"FeatureCollection","crs":{"type":"name"},"features":[`,
+    `{"id":"first/1","properties":{"note":"é\n","depth":1.50,"review_source":"first"},`
+      + `"type":"Feature","by":"Ana",`
+      + geometry
+      + "}",
+    "]}",
+  ]
+}
+
+test "any id reads back from the layers and the tables" (id: Text) {
+  twins = [Building { ..house(:first, 0, 10), id }, Building { ..house(:second, 0, 10), id }]
+  merged = json.parse(contents_of("merged.geojson", twins))
+  expect merged.at("features").item(0).at("id").text() == "first/{id}"
+  expect csv.rows(contents_of("overlaps.csv", twins), ',')[1]
+    == ["first/{id}", "second/{id}", "100", "1", "true"]
+}
