@@ -1,0 +1,114 @@
+// These tests run the real main on a simulated machine.
+import json
+import server/scenarios {
+  CommandResult, check_all_or_nothing, check_concurrent, read_file, run_command, write_file,
+}
+
+const ana: [u8] = embed "../example/ana.geojson"
+const ben: [u8] = embed "../example/ben.geojson"
+
+fn with_tool(scene: fn()) {
+  scenarios.run(
+    main,
+    autostart: false,
+    files: [("ana", ana.utf8_lossy()), ("ben", ben.utf8_lossy())],
+    scene,
+  )
+}
+
+fn ids_in(path: Str) -> List<Text> {
+  layer = json.parse(read_file(path) else panic("no such file"))
+  layer.at("features").items().map(feature => feature.at("id").text())
+}
+
+fn refusal(exit_code: u8, messages: [Str]) -> CommandResult {
+  CommandResult { exit_code, stderr: messages.map(message => "footprints: {message}\n").join("") }
+}
+
+fn empty_layer(crs: Str) -> Text {
+  `{"type":"FeatureCollection","features":[],"crs":` + crs + "}"
+}
+
+test "the example" with scenarios {
+  with_tool(() => {
+    expect run_command("ana ben --out o") == CommandResult {
+      stdout: "10 buildings: 3 kept, 1 replaced, 6 queued\n"
+        + "new buildings: 2\nduplicate pairs: 1\ndrawn as several: 1\nconflicts: 1\n",
+    }
+
+    expect ids_in("o/merged.geojson") == ["first/school", "first/chapel", "second/6"]
+    expect ids_in("o/replaced.geojson") == ["second/1"]
+    expect ids_in("o/queued.geojson")
+      == ["first/mill", "second/5", "first/terrace", "second/2", "second/3", "second/4"]
+    expect read_file("o/queue.csv") == """
+      rank,kind,disputed_area,rounded,buildings
+      1,conflict,1498/11,136.18,first/mill second/5
+      2,split,8,8.00,first/terrace second/2 second/3 second/4
+
+      """
+  })
+}
+
+test "the options choose the threshold and whose outline is kept" with scenarios {
+  with_tool(() => {
+    expect run_command("ana ben -o at --threshold 7439/8601 --keep second").exit_code == 0
+    expect ids_in("at/replaced.geojson") == ["first/school"]
+    expect run_command("ana ben -o above --threshold 0.864899430298802465").exit_code == 0
+    expect ids_in("above/replaced.geojson") == []
+    expect run_command("ana ben -o o -t 60") == refusal(2, [
+      "--threshold must be above 0 and at most 1, as in 3/5, 0.6 or 60% (see --help)",
+    ])
+  })
+}
+
+test "a merged layer can be compared again" with scenarios {
+  with_tool(() => {
+    expect run_command("ana ben -o o").exit_code == 0
+    expect run_command("o/merged.geojson ben -o again").exit_code == 0
+    expect ids_in("again/replaced.geojson") == ["second/1", "second/6"]
+  })
+}
+
+test "the problems of both files are listed, and nothing is written" with scenarios {
+  with_tool(() => {
+    write_file("tangled", ana.utf8_lossy().replace("[20,0],[20,10]", "[20,10],[20,0]"))
+    write_file("cut", "[")
+    expect run_command("tangled cut -o o") == refusal(1, [
+      "tangled: building school: the outline crosses itself",
+      "cut: must be JSON, but ends too soon",
+    ])
+    expect run_command("ana nobody -o o") == refusal(2, [`"nobody": no such file or folder`])
+    expect read_file("o/merged.geojson") is none
+  })
+}
+
+test "files on different grids are refused, and one file's grid is passed on" with scenarios {
+  with_tool(() => {
+    write_file("north", empty_layer(`{"name":"north"}`))
+    write_file("south", empty_layer(`{"name":"south"}`))
+    expect run_command("north south -o o")
+      == refusal(1, ["the files have different crs members, so they aren't on one grid"])
+    expect run_command("north north -o same").exit_code == 0
+    expect run_command("ana south -o o").exit_code == 0
+    expect json.parse(read_file("o/merged.geojson") else "").at("crs").at("name").text() == "south"
+  })
+}
+
+test "nothing is overwritten" with scenarios {
+  with_tool(() => {
+    expect run_command("ana ben -o o").exit_code == 0
+    write_file("o/queue.csv", "half reviewed")
+    expect run_command("ana ben -o o") == refusal(3, ["can't save o: it already exists"])
+    expect run_command("ana ben -o ana") == refusal(3, ["can't save ana: it already exists"])
+    expect read_file("o/queue.csv") == "half reviewed"
+    expect read_file("ana") == ana.utf8_lossy()
+  })
+}
+
+test "whatever fails, the folder is whole or missing" with scenarios {
+  with_tool(() => check_all_or_nothing("ana ben -o o"))
+}
+
+test "two runs at once don't mix their files" with scenarios {
+  with_tool(() => check_concurrent("ana ben -o o", "ben ana -o o", busy: ["busy"]))
+}
