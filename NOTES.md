@@ -24,3 +24,21 @@
 5. No two buildings in the merged layer overlap.
 6. Areas are exact, and the queue puts the most disputed ground first.
 7. A run writes all of its files or none, and never overwrites anything.
+
+## Other rules
+- A refused run lists each faulty building of both files.
+- A ring has to end where it starts, and may run either way around. Repeated corners, spikes and
+  walls that only touch are allowed. An outline with no area, a courtyard that sticks out and parts
+  that overlap are refused.
+- `10.0` and `1e1` are whole numbers. A height after the two coordinates is passed on, and not used.
+- Two buildings in one file can't have the same id, and `7` is the same as `"7"`.
+- A `crs` member is copied to the layers. If both files have one and they differ, the run is refused.
+  A collection's other members aren't copied.
+- A replaced building's properties stay with it in replaced.geojson, and aren't added to the kept one.
+- An input's own `review_source`, `review_replaced_by`, `review_rank` and `review_kind` are dropped,
+  so a merged layer can be compared with a third volunteer's.
+- Groups with equal disputed ground are queued in the order of their first buildings, with the first
+  file before the second.
+- A match in a queued group shows as one in overlaps.csv, as a hint, but replaces nothing.
+- The folder that holds the output folder has to exist, and `--out .` is refused. A killed run may
+  leave a folder named `.partial-tree-of-…` there, which the next run removes.
