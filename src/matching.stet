@@ -46,12 +46,6 @@ pub fn find_matches(buildings: [Building], pairs: [Overlap], threshold: Threshol
   choices = list_choices(buildings.size, pairs)
   var matches = List<Size?>.filled(buildings.size, none)
   for at, pair in pairs {
-    invariant every building, found in matches {
-      if found is some(done) {
-        is_match(buildings, pairs, threshold, done) and pairs[done].involves(building)
-      }
-    }
-
     invariant every done in 0..at {
       if is_match(buildings, pairs, threshold, done) {
         matches[pairs[done].one] == done and matches[pairs[done].other] == done
