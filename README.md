@@ -75,8 +75,8 @@ Proved, for any buildings:
 Only tested:
 - The geometry: finding the pairs, their areas and scores, that a shared wall has no area, disputed
   ground, and which outlines are refused. It's compared with two slow models, and with clipping.
-- That a group holds only connected buildings, which of two duplicates is kept, and whether a queued
-  group is a split or a conflict.
+- Joining buildings into groups, which of two duplicates is kept, and whether a queued group is a
+  split or a conflict.
 - Reading and writing the files, including kills, power cuts, a failing disk and two runs at once.
 
 A town of 140,000 buildings takes about 4 seconds and 240 MB. Time grows with the square of one

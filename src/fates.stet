@@ -34,6 +34,27 @@ pub spec fn keeps_no_overlap(pairs: [Overlap], fates: [Fate]) -> Bool {
   }
 }
 
+// The building's group has an overlap within one volunteer's work, or with an unmatched outline.
+pub spec fn needs_review(
+  buildings: [Building],
+  pairs: [Overlap],
+  decisions: Decisions,
+  building: Int,
+) -> Bool {
+  any pair in pairs {
+    decisions.groups.get(pair.one) == decisions.groups.get(building)
+      and is_unresolved(buildings, decisions.matches, pair)
+  }
+}
+
+spec fn is_unresolved(buildings: [Building], matches: [Size?], pair: Overlap) -> Bool {
+  opaque
+  pair.other < min(buildings.size, matches.size)
+    and not (buildings[pair.one].source != buildings[pair.other].source
+      and matches[pair.one] is not none
+      and matches[pair.other] is not none)
+}
+
 pub fn decide(
   buildings: [Building],
   pairs: [Overlap],
@@ -44,20 +65,26 @@ pub fn decide(
   claim result.fates.size == buildings.size and result.groups.size == buildings.size
   claim replaces_only_by_matches(buildings, pairs, threshold, result.fates)
   claim keeps_no_overlap(pairs, result.fates)
-
-  // A building is queued just when some pair in its group is in doubt.
+  claim matching.are_the_matches(buildings, pairs, threshold, result.matches)
   claim every building, fate in result.fates {
-    (fate is :queued) == any pair in pairs {
-      result.groups[pair.one] == result.groups[building]
-        and is_in_doubt(buildings, result.matches, pair)
-    }
+    (fate is :queued) == needs_review(buildings, pairs, result, building)
   }
 
   matches = matching.find_matches(buildings, pairs, threshold)
   groups = find_groups(buildings.size, pairs)
 
   var unsettled = Set<Size>()
-  for pair in pairs {
+  for at, pair in pairs {
+    invariant every group in unsettled {
+      any earlier in pairs[..at] {
+        groups[earlier.one] == group and is_unresolved(buildings, matches, earlier)
+      }
+    }
+
+    invariant every earlier in pairs[..at] {
+      if is_unresolved(buildings, matches, earlier) { unsettled.has(groups[earlier.one]) }
+    }
+
     if is_in_doubt(buildings, matches, pair) { unsettled.add(groups[pair.one]) }
   }
 
@@ -72,6 +99,9 @@ pub fn decide(
 
 // Two outlines that have other matches may overlap, as when a row is traced a little to one side.
 fn is_in_doubt(buildings: [Building], matches: [Size?], pair: Overlap) -> Bool {
+  proved require pair.other < buildings.size, matches.size == buildings.size
+  claim result == is_unresolved(buildings, matches, pair)
+
   buildings[pair.one].source == buildings[pair.other].source
     or matches[pair.one] is none
     or matches[pair.other] is none

@@ -27,21 +27,30 @@ pub spec fn is_sole_best(pairs: [Overlap], at: Int, building: Int) -> Bool {
   }
 }
 
+// `matches` has every match, for both of its buildings, and nothing else.
+pub spec fn are_the_matches(
+  buildings: [Building],
+  pairs: [Overlap],
+  threshold: Threshold,
+  matches: [Size?],
+) -> Bool {
+  matches.size == buildings.size
+    and (every building, found in matches {
+      if found is some(at) {
+        is_match(buildings, pairs, threshold, at) and pairs[at].involves(building)
+      }
+    })
+    and every at, pair in pairs {
+      if is_match(buildings, pairs, threshold, at) {
+        matches[pair.one] == at and matches[pair.other] == at
+      }
+    }
+}
+
 // Returns, for each building, the position in `pairs` of its match, if it has one.
 pub fn find_matches(buildings: [Building], pairs: [Overlap], threshold: Threshold) -> List<Size?> {
   proved require are_among(pairs, buildings.size)
-  claim result.size == buildings.size
-  claim every building, found in result {
-    if found is some(at) {
-      is_match(buildings, pairs, threshold, at) and pairs[at].involves(building)
-    }
-  }
-
-  claim every at, pair in pairs {
-    if is_match(buildings, pairs, threshold, at) {
-      result[pair.one] == at and result[pair.other] == at
-    }
-  }
+  claim are_the_matches(buildings, pairs, threshold, result)
 
   choices = list_choices(buildings.size, pairs)
   var matches = List<Size?>.filled(buildings.size, none)

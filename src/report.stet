@@ -102,7 +102,7 @@ fn queue_table(buildings: [Building], review: Review) -> Text {
 fn overlap_table(buildings: [Building], review: Review) -> Text {
   var text = "one,other,shared_area,score,is_match\n"
   for at, pair in review.pairs {
-    is_match = review.matches[pair.one] == at
+    is_match = review.decisions.matches[pair.one] == at
     add_row(edit text, [
       buildings[pair.one].name(),
       buildings[pair.other].name(),

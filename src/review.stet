@@ -10,7 +10,7 @@ import ./threshold { Threshold }
 // Buildings are given by their positions in the list that was compared.
 pub data Review {
   pairs: List<Overlap>,
-  matches: List<Size?>,
+  decisions: Decisions,
   kept: List<Size>,
   replaced: List<Replacement>,
   queue: List<Dispute>,
@@ -43,6 +43,13 @@ pub fn compare(buildings: [Building], threshold: Threshold, keep: Source) -> Rev
       and result.kept.has(result.pairs[each.pair].partner_of(each.building))
   }
 
+  // No match is missed, and nothing is queued without cause.
+  claim matching.are_the_matches(buildings, result.pairs, threshold, result.decisions.matches)
+  claim every building in 0..buildings.size {
+    (times_queued(result.queue, building) == 1)
+      == fates.needs_review(buildings, result.pairs, result.decisions, building)
+  }
+
   // No overlapping pair is left in the merged layer.
   claim every pair in result.pairs {
     not result.kept.has(pair.one) or not result.kept.has(pair.other)
@@ -61,7 +68,7 @@ pub fn compare(buildings: [Building], threshold: Threshold, keep: Source) -> Rev
   rank(edit queue)
   Review {
     pairs,
-    matches: decisions.matches,
+    decisions,
     kept: list_kept(decisions.fates),
     replaced: list_replaced(decisions.fates),
     queue,
