@@ -3,6 +3,8 @@ import big { Integer, Nat }
 import ./fraction { Fraction }
 
 pub type Threshold { pub readonly least: Fraction }
+  // It's above 0 and at most 1.
+  claim 0 < @least.numerator.value() <= @least.denominator.value()
 
 pub const usual = Threshold { least: Fraction(3, 5) }
 

@@ -18,3 +18,10 @@ test "the last digit counts" {
   expect not above.is_met_by(Fraction(2, 3))
   expect usual.is_met_by(Fraction(3, 5))
 }
+
+type Term = Int where 0 <= it <= 12
+
+test "a ratio is accepted just when it's in range, and keeps its value" (top: Term, bottom: Term) {
+  expected: Fraction? = if 0 < top <= bottom { Fraction(top, bottom) } else { none }
+  expect Threshold.read("{top}/{bottom}")?.least == expected
+}
