@@ -2,7 +2,8 @@
 // crossings soon outgrows any fixed width.
 import big { Integer }
 
-// Always in lowest terms, so `==` compares values.
+// It's kept in lowest terms, to stay short. That isn't proved, since the library's gcd isn't, so
+// compare values by `equals` and not by `==`.
 pub type Fraction { pub readonly numerator: Integer, pub readonly denominator: Integer }
   claim @denominator.value() > 0
 
@@ -44,6 +45,12 @@ pub fn Fraction.is_less_than(self, other: Fraction) -> Bool {
   claim result == @is_below(other)
 
   @numerator.mul(other.denominator).compare(other.numerator.mul(@denominator)) < 0
+}
+
+pub fn Fraction.equals(self, other: Fraction) -> Bool {
+  claim result == @equals_ratio(other.numerator.value(), other.denominator.value())
+
+  @numerator.mul(other.denominator).compare(other.numerator.mul(@denominator)) == 0
 }
 
 pub fn Fraction.is_positive(self) -> Bool {

@@ -20,6 +20,7 @@ test "arithmetic agrees with the school rules, in lowest terms" (
   expect "{left.minus(right)}" == lowest_terms(a * d - c * b, b * d)
   expect "{left.times(right)}" == lowest_terms(a * c, b * d)
   expect left.is_less_than(right) == (a * d < c * b)
+  expect left.equals(right) == (a * d == c * b)
   expect (left == right) == (a * d == c * b)
   if c > 0 {
     expect "{left.divided_by(right)}" == lowest_terms(a * d, b * c)
@@ -40,4 +41,31 @@ test "an approximation has two places" {
   expect Fraction.whole(0).approximate() == "0.00"
   expect Fraction(1, 15).approximate() == "0.07"
   expect Fraction(2999, 300).approximate() == "10.00"
+}
+
+test "equal values are equal in any terms" {
+  two_quarters = Fraction { numerator: Integer.from_int(2), denominator: Integer.from_int(4) }
+  expect two_quarters.equals(Fraction(1, 2))
+  expect not two_quarters.equals(Fraction(2, 3))
+}
+
+// Euclid's own method, which doesn't use the library's gcd.
+fn is_in_lowest_terms(fraction: Fraction) -> Bool {
+  var a = fraction.numerator.abs(), b = fraction.denominator
+  while a.div_rem_truncated(b) is some(division) { (a, b) = (b, division.remainder) }
+  a.to_int() == 1
+}
+
+type LongBottom = Int where it > 0
+
+test "long fractions stay in lowest terms" (terms: [(Int, LongBottom); 4]) {
+  var sum = Fraction.whole(0), product = Fraction.whole(1)
+  for (top, bottom) in terms {
+    sum = sum.plus(Fraction(top, bottom))
+    product = product.times(Fraction(top, bottom))
+  }
+
+  for each in [sum, product, sum.minus(product), sum.plus(product).minus(sum)] {
+    expect is_in_lowest_terms(each)
+  }
 }

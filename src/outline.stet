@@ -8,6 +8,8 @@ pub data Polygon { shell: List<Point>, holes: List<List<Point>> = [] }
 
 // The region's depth is 1 inside the building, and 0 everywhere else.
 pub type Outline { pub readonly region: Region, pub readonly area: Fraction }
+  claim @area.is_positive() and @area == @region.area()
+  claim has_clear_inside(@region)
 
 pub table Flaw   | message: Str {
   no_area        | "the outline encloses no ground"
@@ -26,6 +28,8 @@ pub fn Outline.new(polygons: [Polygon]) -> Outline {
 }
 
 fn polygon_region(polygon: Polygon) -> Region {
+  claim if succeeds { has_clear_inside(result) }
+
   var rings: List<Region> = [ring_region(polygon.shell)]
   for hole in polygon.holes { rings.push(ring_region(hole).reversed()) }
   combine(rings, :stray_hole)
@@ -41,6 +45,9 @@ fn ring_region(corners: [Point]) -> Region {
 
 // The parts have been checked already, so one alone needs no more.
 fn combine(parts: [Region], flaw: Flaw) -> Region {
+  proved require parts.size > 0, has_clear_inside(parts[0])
+  claim if succeeds { has_clear_inside(result) }
+
   region = Region.combined(parts)
   if parts.size > 1 and not has_clear_inside(region) { fail flaw }
   region
@@ -49,4 +56,4 @@ fn combine(parts: [Region], flaw: Flaw) -> Region {
 // Ground at depth d counts d times in the area, and d² times in the area that the region shares
 // with itself. Since d² is more than d unless d is 0 or 1, the two are equal just when no ground
 // has any other depth. Walls that only touch are allowed, because they leave no ground in doubt.
-fn has_clear_inside(region: Region) -> Bool { region.shared_area(region) == region.area() }
+fn has_clear_inside(region: Region) -> Bool { region.shared_area(region).equals(region.area()) }

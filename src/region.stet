@@ -41,6 +41,7 @@ pub fn Region.reversed(self) -> Region {
 // Returns one region with all the walls of `parts`, so that their depths add up.
 pub fn Region.combined(parts: [Region]) -> Region {
   require parts.size > 0
+  claim if parts.size == 1 { identical(result, parts[0]) }
 
   Region {
     walls: parts.flat_map(part => part.walls),
