@@ -137,3 +137,9 @@ fn divide_out(n: Integer, factor: Integer) -> Integer {
 pub proof fn order_has_no_gap(low: Fraction, high: Fraction, third: Fraction) {
   claim if low.is_below(high) { low.is_below(third) or third.is_below(high) }
 }
+
+// A fraction that equals one ratio equals any other that has the same value.
+pub proof fn Fraction.rewrite_ratio(self, top: Int, bottom: Int, new_top: Int, new_bottom: Int) {
+  require @equals_ratio(top, bottom), bottom > 0, top * new_bottom == new_top * bottom
+  claim @equals_ratio(new_top, new_bottom)
+}

@@ -16,6 +16,7 @@ data Wall { start: Point, end: Point }
 // A point's depth is how many times the walls go around it, counterclockwise. In a proper outline
 // that's 1 inside and 0 outside.
 pub type Region { walls: List<Wall>, pub readonly bounds: Bounds }
+  claim every wall in @walls { @bounds.contains(wall.bounds()) }
 
 // Returns the region inside these corners, whichever way around they're listed.
 pub fn Region.inside(corners: [Point]) -> Region {
@@ -57,11 +58,15 @@ pub fn Region.area(self) -> Fraction {
 
 // Each piece of ground counts as many times as the product of its two depths.
 pub fn Region.shared_area(self, other: Region) -> Fraction {
+  claim if not @bounds.touches(other.bounds) { result.numerator.value() == 0 }
+
   @terms_inside(other, :forward).plus(other.terms_inside(self, :back))
 }
 
 // Adds up the shoelace terms for the parts of this region's walls that are inside `other`.
 fn Region.terms_inside(self, other: Region, nudge: Nudge) -> Fraction {
+  claim if not @bounds.touches(other.bounds) { result.numerator.value() == 0 }
+
   var total = Fraction.whole(0)
   for wall in @walls {
     var passage = Passage {}

@@ -4,7 +4,7 @@ import ./fates { Decisions, Fate }
 import ./fraction
 import ./layer { Building, Source }
 import ./matching
-import ./overlaps { Overlap }
+import ./overlaps { Overlap, share_ground }
 import ./threshold { Threshold }
 
 // Buildings are given by their positions in the list that was compared.
@@ -36,6 +36,9 @@ pub fn compare(buildings: [Building], threshold: Threshold, keep: Source) -> Rev
   // Every building appears once among the kept, replaced or queued.
   claim every building in 0..buildings.size { result.appearances(building) == 1 }
 
+  // The pairs that the claims below speak of are all the overlaps there are.
+  claim overlaps.are_the_overlaps(buildings, result.pairs)
+
   // A building is only replaced by its match, which is kept.
   claim every each in result.replaced {
     matching.is_match(buildings, result.pairs, threshold, each.pair)
@@ -53,6 +56,21 @@ pub fn compare(buildings: [Building], threshold: Threshold, keep: Source) -> Rev
   // No overlapping pair is left in the merged layer.
   claim every pair in result.pairs {
     not result.kept.has(pair.one) or not result.kept.has(pair.other)
+  }
+
+  // The same two harms, said of the outlines alone: no ground is in the merged layer twice, and
+  // no building gives way to one that stands beside it.
+  claim every one in result.kept {
+    every other in result.kept {
+      if one < other < buildings.size {
+        not share_ground(buildings[one].outline, buildings[other].outline)
+      }
+    }
+  }
+
+  claim every each in result.replaced {
+    pair = result.pairs[each.pair]
+    share_ground(buildings[pair.one].outline, buildings[pair.other].outline)
   }
 
   // The queue is in order, provided that there's memory enough to compare any two of its areas.
