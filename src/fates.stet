@@ -34,6 +34,23 @@ pub spec fn keeps_no_overlap(pairs: [Overlap], fates: [Fate]) -> Bool {
   }
 }
 
+// A chain of overlaps leads from `a` to `b`. It either does without the last pair, or goes through
+// it one way or the other.
+pub spec fn are_chained(pairs: [Overlap], a: Int, b: Int) -> Bool {
+  last = pairs.last() else return a == b
+  rest = pairs[..pairs.size - 1]
+  are_chained(rest, a, b)
+    or (are_chained(rest, a, last.one) and are_chained(rest, last.other, b))
+    or (are_chained(rest, a, last.other) and are_chained(rest, last.one, b))
+}
+
+pub spec fn are_the_groups(pairs: [Overlap], groups: [Size]) -> Bool {
+  opaque
+  every a, group in groups {
+    every b, other_group in groups { (group == other_group) == are_chained(pairs, a, b) }
+  }
+}
+
 // The building's group has an overlap within one volunteer's work, or with an unmatched outline.
 pub spec fn needs_review(
   buildings: [Building],
@@ -65,6 +82,11 @@ pub fn decide(
   claim result.fates.size == buildings.size and result.groups.size == buildings.size
   claim replaces_only_by_matches(buildings, pairs, threshold, result.fates)
   claim keeps_no_overlap(pairs, result.fates)
+  claim are_the_groups(pairs, result.groups)
+  claim every building, fate in result.fates {
+    if every pair in pairs { not pair.involves(building) } { fate is :kept }
+  }
+
   claim matching.are_the_matches(buildings, pairs, threshold, result.matches)
   claim every building, fate in result.fates {
     (fate is :queued) == needs_review(buildings, pairs, result, building)
@@ -111,8 +133,30 @@ fn find_groups(count: Size, pairs: [Overlap]) -> List<Size> {
   proved require are_among(pairs, count)
   claim result.size == count
   claim every pair in pairs { result[pair.one] == result[pair.other] }
+  claim are_the_groups(pairs, result)
+  claim every building in 0..count {
+    if every pair in pairs { not pair.involves(building) } {
+      every other in 0..count {
+        if result[other] == result[building] { other == building }
+      }
+    }
+  }
 
   var sets = graph.UnionFind.new()
-  for pair in pairs { _ = sets.union(pair.one, pair.other) }
+  for at, pair in pairs {
+    invariant every a in 0..count {
+      every b in 0..count {
+        (sets.smallest_in_set(a) == sets.smallest_in_set(b)) == are_chained(pairs[..at], a, b)
+      }
+    }
+
+    _ = sets.union(pair.one, pair.other)
+  }
+
   sets.labels(count)
+}
+
+proof fn a_chain_needs_an_overlap(pairs: [Overlap], a: Int, b: Int) {
+  about are_chained(pairs, a, b)
+  claim if every pair in pairs { not pair.involves(a) } { are_chained(pairs, a, b) == (a == b) }
 }

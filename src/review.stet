@@ -28,6 +28,14 @@ spec fn times_queued(queue: [Dispute], building: Int) -> Int {
   queue.sum(dispute => dispute.members.count(each => each == building))
 }
 
+// `members` has every building of one group, and no others.
+pub spec fn is_whole_group(groups: [Size], members: [Size]) -> Bool {
+  opaque
+  members.size > 0
+    and (every member in members { member < groups.size })
+    and every building, group in groups { members.has(building) == (group == groups[members[0]]) }
+}
+
 pub spec fn is_most_disputed_first(queue: [Dispute]) -> Bool {
   every at in 1..queue.size { not queue[at - 1].disputed.is_below(queue[at].disputed) }
 }
@@ -44,6 +52,16 @@ pub fn compare(buildings: [Building], threshold: Threshold, keep: Source) -> Rev
     matching.is_match(buildings, result.pairs, threshold, each.pair)
       and result.pairs[each.pair].involves(each.building)
       and result.kept.has(result.pairs[each.pair].partner_of(each.building))
+  }
+
+  // Two buildings are in one group just when a chain of overlaps joins them, and each entry in the
+  // queue is one group.
+  claim fates.are_the_groups(result.pairs, result.decisions.groups)
+  claim every dispute in result.queue { is_whole_group(result.decisions.groups, dispute.members) }
+
+  // A building that overlaps nothing is kept, whatever else is on the map.
+  claim every building in 0..buildings.size {
+    if every pair in result.pairs { not pair.involves(building) } { result.kept.has(building) }
   }
 
   // No match is missed, and nothing is queued without cause.
@@ -133,6 +151,13 @@ fn list_disputes(
   threshold: Threshold,
 ) -> List<Dispute> {
   proved require decisions.groups.size == decisions.fates.size
+  proved require every a, group in decisions.groups {
+    every b, other_group in decisions.groups {
+      if group == other_group and decisions.fates[a] is :queued { decisions.fates[b] is :queued }
+    }
+  }
+
+  claim every dispute in result { is_whole_group(decisions.groups, dispute.members) }
   claim every building, fate in decisions.fates {
     times_queued(result, building) == if fate is :queued { 1 } else { 0 }
   }
@@ -145,7 +170,10 @@ fn list_disputes(
         == if fate is :queued and decisions.groups[building] < group { 1 } else { 0 }
     }
 
+    invariant every dispute in queue { is_whole_group(decisions.groups, dispute.members) }
+
     if members.is_empty() { continue }
+    prove is_whole_group(decisions.groups, members)
     own_pairs = pairs_by_group.get(group) else panic("a queued group has an overlap")
     queue.push(disputes.describe(buildings, members, own_pairs, threshold))
   }
@@ -154,6 +182,22 @@ fn list_disputes(
 }
 
 fn list_queued_by_group(decisions: Decisions) -> List<List<Size>> {
+  proved require decisions.groups.size == decisions.fates.size
+  claim every members in result {
+    every member in members { member < decisions.fates.size }
+  }
+
+  claim every group, members in result {
+    every building, fate in decisions.fates {
+      members.count(each => each == building)
+        == if fate is :queued and decisions.groups[building] == group { 1 } else { 0 }
+    }
+  }
+
+  claim every building, fate in decisions.fates {
+    if fate is :queued { decisions.groups[building] < result.size }
+  }
+
   var queued = List.filled(decisions.groups.size, List<Size>())
   for at, fate in decisions.fates {
     invariant every group, members in queued {
@@ -187,6 +231,7 @@ fn rank(edit queue: List<Dispute>) {
     is_most_disputed_first(queue)
   }
 
+  claim is_permutation(queue, old queue)
   claim every building: Int {
     times_queued(queue, building) == times_queued(old queue, building)
   }
