@@ -81,6 +81,10 @@ pub fn decide(
   proved require are_among(pairs, buildings.size)
   claim result.fates.size == buildings.size and result.groups.size == buildings.size
   claim replaces_only_by_matches(buildings, pairs, threshold, result.fates)
+  claim every building, fate in result.fates {
+    if fate is :replaced(_) { buildings[building].source != keep }
+  }
+
   claim keeps_no_overlap(pairs, result.fates)
   claim are_the_groups(pairs, result.groups)
   claim every building, fate in result.fates {

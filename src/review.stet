@@ -54,6 +54,12 @@ pub fn compare(buildings: [Building], threshold: Threshold, keep: Source) -> Rev
       and result.kept.has(result.pairs[each.pair].partner_of(each.building))
   }
 
+  // Of two duplicates, it's the chosen volunteer's that is kept.
+  claim every each in result.replaced {
+    buildings[each.building].source != keep
+      and buildings[result.pairs[each.pair].partner_of(each.building)].source == keep
+  }
+
   // Two buildings are in one group just when a chain of overlaps joins them, and each entry in the
   // queue is one group.
   claim fates.are_the_groups(result.pairs, result.decisions.groups)
