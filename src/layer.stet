@@ -27,7 +27,35 @@ pub fn Building.name(self) -> Text { "{@source.name}/{@id}" }
 // Every faulty feature is listed, so that they can all be mended before the next run.
 pub data BadLayer { problems: List<Text> }
 
+// `buildings` has one building for each feature in the file, and no two have the same id.
+pub spec fn are_read_from(contents: [u8], source: Source, buildings: [Building]) -> Bool {
+  opaque
+  json.parse(contents) returns document
+    and document.root().at("features").items() returns items
+    and items.list() returns _
+    and are_made_from(items.list(), source, buildings)
+}
+
+spec fn are_made_from(features: [json.Node], source: Source, buildings: [Building]) -> Bool {
+  buildings.size == features.size and have_own_ids(buildings) and every at, building in buildings {
+    building.source == source and building.is_made_from(features[at])
+  }
+}
+
+spec fn Building.is_made_from(self, feature: json.Node) -> Bool {
+  opaque
+  parse_building(feature, @source, @id) returns made and identical(made, self)
+}
+
+spec fn have_own_ids(buildings: [Building]) -> Bool {
+  every later, building in buildings {
+    every earlier in 0..later { buildings[earlier].id != building.id }
+  }
+}
+
 pub fn parse(contents: [u8], source: Source) -> Layer {
+  claim if succeeds { are_read_from(contents, source, result.buildings) }
+
   parse_collection(json.parse(contents).root(), source) catch json.Error(e) {
     fail BadLayer { problems: [e.public_message()] }
   }
@@ -38,8 +66,18 @@ fn parse_collection(root: json.Node, source: Source) -> Layer {
     fail root.at("type").error("must be FeatureCollection")
   }
 
+  buildings = parse_features(root.at("features").items().list(), source)
+  Layer { crs: if root.at("crs").has_value() { root.at("crs").tree() } else { none }, buildings }
+}
+
+fn parse_features(features: [json.Node], source: Source) -> List<Building> {
+  claim if succeeds { are_made_from(features, source, result) }
+
   var buildings = List<Building>(), problems = List<Text>(), ids = Set<Text>()
-  for at, feature in root.at("features").items().list() {
+  for at, feature in features {
+    invariant if problems.is_empty() { are_made_from(features[..at], source, buildings) }
+    invariant every building in buildings { ids.has(building.id) }
+
     id = parse_id(feature.at("id"), at) catch e {
       problems.push(e.public_message())
       continue
@@ -59,7 +97,7 @@ fn parse_collection(root: json.Node, source: Source) -> Layer {
   }
 
   if not problems.is_empty() { fail BadLayer { problems } }
-  Layer { crs: if root.at("crs").has_value() { root.at("crs").tree() } else { none }, buildings }
+  buildings
 }
 
 // A feature with no id is called by its place in the file, counting from 1.
@@ -72,6 +110,8 @@ fn parse_id(id: json.Node, at: Size) -> Text {
 }
 
 fn parse_building(feature: json.Node, source: Source, id: Str) -> Building {
+  claim if succeeds { result.source == source and result.id == id }
+
   if feature.at("type").text() != "Feature" { fail feature.at("type").error("must be Feature") }
 
   properties = feature.at("properties")
