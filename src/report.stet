@@ -1,22 +1,67 @@
 // Turns a review into the text of its files. Nothing is decided here.
 import csv
 import json
+import ./disputes { Dispute }
 import ./layer { Building, Member }
 import ./review { Review }
 
-pub data File { name: Text, contents: Text }
+// `features` are those that a layer holds. A table has none.
+pub data File { name: Text, contents: Text, features: ProofOnly<List<Feature>> }
+
+// One line of a layer. `building` is a position in the list that was compared.
+pub data Feature { building: Size, labels: ProofOnly<List<Member>>, text: Text }
+
+// The file is a FeatureCollection of the buildings at these positions, and of nothing else.
+pub spec fn File.is_layer_of(self, buildings: [Building], positions: [Size]) -> Bool {
+  @features.map(each => each.building) == positions
+    and (every each in @features { each.shows(buildings) })
+    and any crs: json.Tree? {
+      opening(crs) returns _ and @contents == opening(crs) + lines(@features) + closing
+    }
+}
+
+spec fn Feature.shows(self, buildings: [Building]) -> Bool {
+  opaque
+  @building < buildings.size
+    and feature_text(buildings[@building], @labels) returns _
+    and feature_text(buildings[@building], @labels) == @text
+}
+
+spec fn lines(features: [Feature]) -> [u8] {
+  last = features.last() else return []
+  lines(features[..features.size - 1]) + (if features.size == 1 { "\n" } else { ",\n" }) + last.text
+}
+
+pub spec fn are_files_of(files: [File], buildings: [Building], review: Review) -> Bool {
+  files.size == 5
+    and files[0].name == "merged.geojson"
+    and files[0].is_layer_of(buildings, review.kept)
+    and files[1].name == "replaced.geojson"
+    and files[1].is_layer_of(buildings, review.replaced.map(each => each.building))
+    and files[2].name == "queued.geojson"
+    and files[2].is_layer_of(buildings, review.queue.flat_map(dispute => dispute.members))
+    and files[3].features.is_empty()
+    and files[4].features.is_empty()
+}
+
+pub spec fn times_written(files: [File], building: Int) -> Int {
+  files.sum(file => file.features.count(each => each.building == building))
+}
 
 pub fn files(buildings: [Building], review: Review, crs: json.Tree?) -> List<File> {
-  kept = review.kept.map(at => feature(buildings[at], []))
+  claim are_files_of(result, buildings, review)
+  claim every building: Int {
+    times_written(result, building) == review.appearances(building)
+  } by {
+    written_as_listed(result, buildings, review, building)
+  }
+
   [
-    File { name: "merged.geojson", contents: collection(kept, crs) },
-    File {
-      name: "replaced.geojson",
-      contents: collection(replaced_features(buildings, review), crs),
-    },
-    File { name: "queued.geojson", contents: collection(queued_features(buildings, review), crs) },
-    File { name: "queue.csv", contents: queue_table(buildings, review) },
-    File { name: "overlaps.csv", contents: overlap_table(buildings, review) },
+    layer_file("merged.geojson", kept_features(buildings, review), crs),
+    layer_file("replaced.geojson", replaced_features(buildings, review), crs),
+    layer_file("queued.geojson", queued_features(buildings, review), crs),
+    table_file("queue.csv", queue_table(buildings, review)),
+    table_file("overlaps.csv", overlap_table(buildings, review)),
   ]
 }
 
@@ -34,18 +79,35 @@ pub fn summary(buildings: [Building], review: Review) -> Text {
     """
 }
 
-fn replaced_features(buildings: [Building], review: Review) -> List<Text> {
+fn kept_features(buildings: [Building], review: Review) -> List<Feature> {
+  claim result.map(each => each.building) == review.kept
+  claim every each in result { each.shows(buildings) }
+
+  review.kept.map(at => feature(buildings, at, []))
+}
+
+fn replaced_features(buildings: [Building], review: Review) -> List<Feature> {
+  claim result.map(each => each.building) == review.replaced.map(each => each.building)
+  claim every each in result { each.shows(buildings) }
+
   review.replaced.map(each => {
     keeper = buildings[review.pairs[each.pair].partner_of(each.building)]
-    feature(buildings[each.building], [Label.replaced_by.of(keeper.name())])
+    feature(buildings, each.building, [Label.replaced_by.of(keeper.name())])
   })
 }
 
-fn queued_features(buildings: [Building], review: Review) -> List<Text> {
-  var features = List<Text>()
+fn queued_features(buildings: [Building], review: Review) -> List<Feature> {
+  claim result.map(each => each.building) == review.queue.flat_map(dispute => dispute.members)
+  claim every each in result { each.shows(buildings) }
+
+  var features = List<Feature>()
   for place, dispute in review.queue {
+    invariant features.map(each => each.building)
+      == review.queue[..place].flat_map(done => done.members)
+    invariant every each in features { each.shows(buildings) }
+
     labels = [Label.rank.of(place + 1), Label.kind.of(dispute.kind.name)]
-    for at in dispute.members { features.push(feature(buildings[at], labels)) }
+    features.append(dispute.members.map(at => feature(buildings, at, labels)))
   }
 
   features
@@ -63,7 +125,13 @@ fn Label.of<T: json.Json>(self, value: T) -> Member {
   Member { name: @property, value_json: json.encode(value) }
 }
 
-fn feature(building: Building, labels: [Member]) -> Text {
+fn feature(buildings: [Building], at: Size, labels: [Member]) -> Feature {
+  claim result.building == at and result.shows(buildings)
+
+  Feature { building: at, labels: proof_only(labels), text: feature_text(buildings[at], labels) }
+}
+
+fn feature_text(building: Building, labels: [Member]) -> Text {
   // An input may be the output of an earlier run, whose labels no longer apply.
   own = building.properties.filter(each => not Label.all.any(label => label.property == each.name))
   properties = with_members(json.object(), own + [Label.source.of(building.source.name)] + labels)
@@ -77,15 +145,31 @@ fn with_members(take object: json.Writer, members: [Member]) -> json.Writer {
 }
 
 // Each feature has its own line, so that the file can be searched and compared.
-fn collection(features: [Text], crs: json.Tree?) -> Text {
-  var text = `{"type":"FeatureCollection",`
-  if crs is some(grid) { text.add("\"crs\":{grid.json()},") }
-  text.add(`"features":[`)
+fn layer_file(name: Str, features: [Feature], crs: json.Tree?) -> File {
+  claim result.name == name and identical(result.features, features)
+  claim opening(crs) returns _ and result.contents == opening(crs) + lines(features) + closing
+
+  var text = opening(crs)
   for at, each in features {
-    text.add(if at == 0 { "\n{each}" } else { ",\n{each}" })
+    invariant text == opening(crs) + lines(features[..at])
+
+    text.add(if at == 0 { "\n" } else { ",\n" })
+    text.add(each.text)
   }
 
-  text + "\n]}\n"
+  File { name, contents: text + closing, features: proof_only(features) }
+}
+
+fn opening(crs: json.Tree?) -> Text {
+  var text = `{"type":"FeatureCollection",`
+  if crs is some(grid) { text.add("\"crs\":{grid.json()},") }
+  text + `"features":[`
+}
+
+const closing = "\n]}\n"
+
+fn table_file(name: Str, take contents: Text) -> File {
+  File { name, contents, features: proof_only([]) }
 }
 
 fn queue_table(buildings: [Building], review: Review) -> Text {
@@ -116,3 +200,29 @@ fn overlap_table(buildings: [Building], review: Review) -> Text {
 }
 
 fn add_row(edit text: Text, cells: [Text]) { csv.add_exact_row(edit text, cells, ',', :lf) }
+
+proof fn written_as_listed(written: [File], buildings: [Building], review: Review, building: Int) {
+  require are_files_of(written, buildings, review)
+  claim times_written(written, building) == review.appearances(building)
+
+  prove every file in written {
+    file.features.count(each => each.building == building)
+      == file.features.map(each => each.building).count(each => each == building)
+  }
+
+  prove review.replaced.map(each => each.building).count(each => each == building)
+    == review.replaced.count(each => each.building == building)
+
+  queued_as_listed(review.queue, building)
+  prove times_written(written, building)
+    == written[0].features.count(each => each.building == building)
+      + written[1].features.count(each => each.building == building)
+      + written[2].features.count(each => each.building == building)
+}
+
+proof fn queued_as_listed(queue: [Dispute], building: Int) {
+  claim queue.flat_map(dispute => dispute.members).count(each => each == building)
+    == queue.sum(dispute => dispute.members.count(each => each == building))
+
+  if queue.size > 0 { queued_as_listed(queue[..queue.size - 1], building) }
+}
