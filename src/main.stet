@@ -27,7 +27,13 @@ Options is cli.Cli {
 
 type Failure = bad_input(problems: List<Text>) | read_failed(Text) | write_failed(Text)
 
+// Nothing is written except by `save`, from `run`.
+claim never uses files except [io.read, save]
+claim never uses save except [run]
+
 fn main() -> u8 {
+  claim if result == 0 { run never failed }
+
   options = cli.read<Options>("footprints") catch e { return cli.report(e) }
   run(options) catch failure {
     return match failure {
@@ -41,6 +47,31 @@ fn main() -> u8 {
 }
 
 fn run(options: Options) {
+  // What's compared is all that was read from the two files, by the user's own options.
+  claim before review.compare(buildings, threshold, keep) {
+    threshold == options.threshold
+      and keep == options.keep
+      and any load(first_path, _, first_source, _) returned some(a) {
+        any load(second_path, _, second_source, _) returned some(b) {
+          first_path == options.first.path()
+            and second_path == options.second.path()
+            and first_source is :first
+            and second_source is :second
+            and identical(buildings, a.buildings + b.buildings)
+        }
+      }
+  }
+
+  // What's saved is that comparison, and has each of those buildings once.
+  claim before save(_, files) {
+    any review.compare(buildings, _, _) returned outcome {
+      report.are_files_of(files, buildings, outcome)
+        and every building in 0..buildings.size { report.times_written(files, building) == 1 }
+    }
+  }
+
+  claim if succeeds { save returned _ }
+
   var problems = List<Text>()
   first = load(options.first.path(), options.first.text(), :first, edit problems)
   second = load(options.second.path(), options.second.text(), :second, edit problems)
@@ -61,6 +92,12 @@ fn run(options: Options) {
 
 // Returns none if the file has problems, which it adds to the list.
 fn load(path: Path, name: Str, source: Source, edit problems: List<Text>) -> Layer? {
+  claim if succeeds and result is some(loaded) {
+    any io.read(from, _) returned contents {
+      from == path and layer.are_read_from(contents, source, loaded.buildings)
+    }
+  }
+
   contents = io.read(path) catch e { fail Failure.read_failed("{e}") }
   layer.parse(contents, source) catch e {
     for problem in e.problems { problems.push("{name}: {problem}") }
@@ -71,6 +108,10 @@ fn load(path: Path, name: Str, source: Source, edit problems: List<Text>) -> Lay
 // The folder appears whole or not at all. One that has anything in it is refused, since it may hold
 // the inputs, or a queue that someone is working through.
 fn save(folder: Path, files: [report.File]) {
+  claim never uses files except [file_trees.save_tree_with, file_trees.TreeWriter.add_file]
+  claim before file_trees.save_tree_with(_, options, _) { not options.replace_target }
+  claim if succeeds { file_trees.save_tree_with returned _ }
+
   options = system.TreeOptions {
     max_total_bytes: Size.largest(),
     mode: 0o666,

@@ -23,6 +23,7 @@ pub spec fn File.is_layer_of(self, buildings: [Building], positions: [Size]) -> 
 spec fn Feature.shows(self, buildings: [Building]) -> Bool {
   opaque
   @building < buildings.size
+    and @labels.size <= Size.max_items()
     and feature_text(buildings[@building], @labels) returns _
     and feature_text(buildings[@building], @labels) == @text
 }
