@@ -1,4 +1,5 @@
-import ./squares { Plot, Tenths }
+import ./model { Street, Tenths }
+import ./squares { Plot }
 import ./street { block, house }
 
 test "the queue starts with the most disputed ground, and ties keep their order" {
@@ -21,13 +22,17 @@ test "the queue starts with the most disputed ground, and ties keep their order"
     == ["[3, 8] conflict 180", "[1, 7] conflict 100", "[2, 6] conflict 100", "[0, 4, 5] split 0"]
 }
 
-fn expect_as_in_model(plots: [Plot], tenths: Tenths, keep: Source) {
+fn expect_plots_as_in_model(plots: [Plot], tenths: Tenths, keep: Source) {
   buildings = plots.map(plot => {
     block(plot.source, plot.left, plot.bottom, plot.left + plot.width, plot.bottom + plot.depth)
   })
 
+  expect_as_in_model(buildings, squares.street_of(plots), tenths, keep)
+}
+
+fn expect_as_in_model(buildings: [Building], ground: Street, tenths: Tenths, keep: Source) {
   review = compare(buildings, Threshold.read("{tenths}/10") else panic("it's in range"), keep)
-  expected = squares.expected_outcome(plots, tenths, keep)
+  expected = ground.expected_outcome(tenths, keep)
 
   expect review.kept.map(at => Int(at)) == expected.kept
   expect review.replaced.map(each => {
@@ -36,12 +41,15 @@ fn expect_as_in_model(plots: [Plot], tenths: Tenths, keep: Source) {
 
   expect review.queue.map(each => "{each.members} {each.kind.name} {each.disputed}")
     == expected.queue.map(each => "{each.members} {each.kind} {each.disputed}")
+
+  expect review.pairs.map(each => "{each.one} {each.other} {each.shared} {each.score}")
+    == expected.pairs.map(each => "{each.one} {each.other} {each.shared} {each.score}")
 }
 
 type Plots = List<Plot> where it.size <= 8
 
 test "any rectangles are sorted as in the model" (plots: Plots, tenths: Tenths, keep: Source) {
-  expect_as_in_model(plots, tenths, keep)
+  expect_plots_as_in_model(plots, tenths, keep)
 }
 
 // Cuts a street that's 5 long into houses, with a wall wherever `walls` has a bit set.
@@ -62,7 +70,7 @@ test "every way of drawing a short terrace twice is sorted as in the model" {
     for second_walls in 0..16 {
       for start in 0..=1 {
         plots = terrace(:first, 0, first_walls) + terrace(:second, start, second_walls)
-        for tenths in [3, 5, 8] { expect_as_in_model(plots, tenths, :second) }
+        for tenths in [3, 5, 8] { expect_plots_as_in_model(plots, tenths, :second) }
       }
     }
   }

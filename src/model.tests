@@ -1,0 +1,144 @@
+// A slow model of the whole comparison. The map is cut into tiles, each wholly inside or outside
+// each building, and an area is found by adding up tiles.
+import ./fraction { Fraction }
+import ./layer { Source }
+
+// `under` is the positions of the buildings that stand on the tile.
+pub data Tile { area: Fraction, under: List<Int> }
+
+// `sources` says who drew each building.
+pub data Street { sources: List<Source>, tiles: List<Tile> }
+
+// A threshold, in tenths.
+pub type Tenths = Int where 1 <= it <= 10
+
+pub data Outcome {
+  kept: List<Int> = [],
+  replaced_by: List<(Int, Int)> = [],
+  queue: List<Entry> = [],
+  pairs: List<Pair> = [],
+}
+
+pub data Entry { members: List<Int>, kind: Text, disputed: Fraction }
+pub data Pair { one: Int, other: Int, shared: Fraction, score: Fraction, is_match: Bool }
+
+pub fn Street.expected_outcome(self, tenths: Tenths, keep: Source) -> Outcome {
+  var outcome = Outcome { pairs: @pairs(tenths) }
+  for at, source in @sources {
+    group = @group_of(at)
+    if group.size == 1 {
+      outcome.kept.push(at)
+    } else if not @are_duplicates(group, tenths) {
+      if group[0] == at { outcome.queue.push(@entry_for(group, tenths)) }
+    } else if source == keep {
+      outcome.kept.push(at)
+    } else {
+      for other in group.filter(each => @is_match(at, each, tenths)) {
+        outcome.replaced_by.push((at, other))
+      }
+    }
+  }
+
+  outcome.queue.sort_with((a, b) => b.disputed.is_less_than(a.disputed))
+  outcome
+}
+
+fn Tile.is_under(self, members: [Int]) -> Bool { members.any(at => @under.has(at)) }
+
+fn Street.area_where(self, is_counted: fn(Tile) -> Bool) -> Fraction {
+  var total = Fraction.whole(0)
+  for tile in @tiles {
+    if is_counted(tile) { total = total.plus(tile.area) }
+  }
+
+  total
+}
+
+fn Street.in_both(self, a: [Int], b: [Int]) -> Fraction {
+  @area_where(tile => tile.is_under(a) and tile.is_under(b))
+}
+
+fn Street.score(self, a: [Int], b: [Int]) -> Fraction {
+  @in_both(a, b).divided_by(@area_where(tile => tile.is_under(a) or tile.is_under(b)))
+}
+
+fn meets(share: Fraction, tenths: Tenths) -> Bool { not share.is_less_than(Fraction(tenths, 10)) }
+fn Street.everyone(self) -> List<Int> { List.filled_by(@sources.size, at => Int(at)) }
+
+fn Street.pairs(self, tenths: Tenths) -> List<Pair> {
+  var pairs = List<Pair>()
+  for one in 0..@sources.size {
+    for other in one + 1..@sources.size {
+      shared = @in_both([one], [other])
+      if not shared.is_positive() { continue }
+      score = @score([one], [other])
+      pairs.push(Pair { one, other, shared, score, is_match: @is_match(one, other, tenths) })
+    }
+  }
+
+  pairs
+}
+
+fn Street.group_of(self, start: Int) -> List<Int> {
+  var group: List<Int> = [start]
+  loop {
+    grown =
+      @everyone().filter(at => @tiles.any(tile => tile.under.has(at) and tile.is_under(group)))
+    if grown == group { return group }
+    group = grown
+  }
+}
+
+fn Street.drawn_by(self, source: Source, group: [Int]) -> List<Int> {
+  group.filter(at => @sources[at] == source)
+}
+
+fn Street.has_own_overlap(self, group: [Int]) -> Bool {
+  Source.all.any(source => {
+    own = @drawn_by(source, group)
+    @tiles.any(tile => own.count(at => tile.under.has(at)) > 1)
+  })
+}
+
+fn Street.likes_best(self, a: Int, b: Int) -> Bool {
+  @everyone().all(c => c == a or c == b or @score([a], [c]).is_less_than(@score([a], [b])))
+}
+
+fn Street.is_match(self, a: Int, b: Int, tenths: Tenths) -> Bool {
+  @sources[a] != @sources[b]
+    and meets(@score([a], [b]), tenths)
+    and @likes_best(a, b)
+    and @likes_best(b, a)
+}
+
+fn Street.are_duplicates(self, group: [Int], tenths: Tenths) -> Bool {
+  not @has_own_overlap(group) and group.all(a => group.any(b => @is_match(a, b, tenths)))
+}
+
+fn Street.entry_for(self, group: [Int], tenths: Tenths) -> Entry {
+  firsts = @drawn_by(:first, group)
+  seconds = @drawn_by(:second, group)
+  (whole, pieces) = if firsts.size == 1 { (firsts, seconds) } else { (seconds, firsts) }
+  is_split = whole.size == 1
+    and pieces.size > 1
+    and not @has_own_overlap(group)
+    and meets(@score(whole, pieces), tenths)
+    and pieces.all(piece => {
+      meets(@in_both(whole, [piece]).divided_by(@in_both([piece], [piece])), tenths)
+    })
+
+  Entry {
+    members: group,
+    kind: if is_split { "split" } else { "conflict" },
+    disputed: @area_where(tile => tile.is_under(firsts) != tile.is_under(seconds)),
+  }
+}
+
+// Makes one tile of all the ground that has the same buildings on it, to keep the model quick.
+pub fn Street.cover(edit self, under: [Int], area: Fraction) {
+  if edit @tiles.first_where(tile => tile.under == under) is some(tile) {
+    tile.area = tile.area.plus(area)
+  } else {
+    @tiles.push(Tile { area, under })
+  }
+}
