@@ -63,7 +63,7 @@ fn Street.score(self, a: [Int], b: [Int]) -> Fraction {
 }
 
 fn meets(share: Fraction, tenths: Tenths) -> Bool { not share.is_less_than(Fraction(tenths, 10)) }
-fn Street.everyone(self) -> List<Int> { List.filled_by(@sources.size, at => Int(at)) }
+pub fn Street.everyone(self) -> List<Int> { List.filled_by(@sources.size, at => Int(at)) }
 
 fn Street.pairs(self, tenths: Tenths) -> List<Pair> {
   var pairs = List<Pair>()

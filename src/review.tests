@@ -1,4 +1,6 @@
 import ./model { Street, Tenths }
+import ./outline { Outline }
+import ./sketches { Village }
 import ./squares { Plot }
 import ./street { block, house }
 
@@ -74,4 +76,23 @@ test "every way of drawing a short terrace twice is sorted as in the model" {
       }
     }
   }
+}
+
+test "slanted buildings with courtyards and parts are sorted as in the model" (
+  village: Village,
+  tenths: Tenths,
+  keep: Source,
+) {
+  drawn = village.sketches()
+  buildings = drawn.map(sketch => {
+    Building {
+      source: sketch.source,
+      id: "",
+      outline: Outline(sketch.polygons()),
+      members: [],
+      properties: [],
+    }
+  })
+
+  expect_as_in_model(buildings, sketches.street_of(drawn), tenths, keep)
 }
