@@ -3,6 +3,8 @@ import json
 import server/scenarios {
   CommandResult, check_all_or_nothing, check_concurrent, read_file, run_command, write_file,
 }
+import ./model { Outcome, Tenths }
+import ./sketches { Sketch, Village }
 
 const ana: [u8] = embed "../example/ana.geojson"
 const ben: [u8] = embed "../example/ben.geojson"
@@ -111,4 +113,90 @@ test "whatever fails, the folder is whole or missing" with scenarios {
 
 test "two runs at once don't mix their files" with scenarios {
   with_tool(() => check_concurrent("ana ben -o o", "ben ana -o o", busy: ["busy"]))
+}
+
+// A sketch's id, and its one property, are its position among both volunteers' sketches.
+fn layer_of(drawn: [Sketch], source: Source) -> Text {
+  var features = List<Text>()
+  for at, sketch in drawn {
+    if sketch.source != source { continue }
+    start = json.object()
+      .text("type", "Feature")
+      .int("id", at)
+      .object("properties", json.object().int("n", at))
+    features.push(start.raw("geometry", sketch.geometry_json()).finish())
+  }
+
+  json.object().text("type", "FeatureCollection").raw_list("features", features).finish()
+}
+
+fn name_of(drawn: [Sketch], at: Int) -> Text { "{drawn[at].source.name}/{at}" }
+
+fn features_in(path: Str) -> List<Text> {
+  layer = json.parse(read_file(path) else panic("no such file"))
+  layer.at("features").items().map(each => {
+    properties = each.at("properties").json().replace("\"", "").replace("review_", "")
+    "{each.at("id").text()} {properties} {each.at("geometry").json()}"
+  })
+}
+
+fn expected_feature(drawn: [Sketch], at: Int, labels: Str) -> Text {
+  "{name_of(drawn, at)} \{n:{at},source:{drawn[at].source.name}{labels}} {drawn[at].geometry_json()}"
+}
+
+fn rows_in(path: Str) -> List<Text> {
+  (read_file(path) else panic("no such file")).lines()[1..].map(row => "{row}")
+}
+
+fn expect_files(drawn: [Sketch], expected: Outcome) {
+  expect features_in("o/merged.geojson") == expected.kept.map(at => expected_feature(drawn, at, ""))
+  expect features_in("o/replaced.geojson") == expected.replaced_by.map(((at, keeper)) => {
+    expected_feature(drawn, at, ",replaced_by:{name_of(drawn, keeper)}")
+  })
+
+  var queued = List<Text>(), rows = List<Text>()
+  for place, entry in expected.queue {
+    for at in entry.members {
+      queued.push(expected_feature(drawn, at, ",rank:{place + 1},kind:{entry.kind}"))
+    }
+
+    names = entry.members.map(at => name_of(drawn, at)).join(" ")
+    rows.push("{place + 1},{entry.kind},{entry.disputed},{entry.disputed.approximate()},{names}")
+  }
+
+  expect features_in("o/queued.geojson") == queued
+  expect rows_in("o/queue.csv") == rows
+  expect rows_in("o/overlaps.csv") == expected.pairs.map(pair => {
+    "{name_of(drawn, pair.one)},{name_of(drawn, pair.other)},{pair.shared},{pair.score},{pair.is_match}"
+  })
+}
+
+fn expected_summary(count: Int, expected: Outcome) -> Text {
+  queued = expected.queue.sum(entry => entry.members.size)
+  lone =
+    expected.kept.count(at => not expected.pairs.any(pair => pair.one == at or pair.other == at))
+  """
+    {count.with_noun("building")}: {expected.kept.size} kept, {expected.replaced_by.size} replaced, {queued} queued
+    new buildings: {lone}
+    duplicate pairs: {expected.replaced_by.size}
+    drawn as several: {expected.queue.count(entry => entry.kind == "split")}
+    conflicts: {expected.queue.count(entry => entry.kind == "conflict")}
+
+    """
+}
+
+test "a run writes and prints all that the model expects" (
+  village: Village,
+  tenths: Tenths,
+  keep: Source,
+) with scenarios {
+  drawn = village.sketches()
+  expected = sketches.street_of(drawn).expected_outcome(tenths, keep)
+  with_tool(() => {
+    write_file("one", layer_of(drawn, :first))
+    write_file("two", layer_of(drawn, :second))
+    expect run_command("one two -o o -t {tenths}/10 --keep {keep.name}")
+      == CommandResult { stdout: expected_summary(drawn.size, expected) }
+    expect_files(drawn, expected)
+  })
 }

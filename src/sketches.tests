@@ -1,5 +1,6 @@
 // Buildings for the model that have slanted walls, courtyards and second parts. They stand on the
 // same few lots, so that duplicates, splits and shared walls are common.
+import json
 import ./grid { Point }
 import ./layer { Source }
 import ./model { Street }
@@ -78,6 +79,18 @@ pub fn Sketch.polygons(self) -> List<Polygon> {
 fn Sketch.ring(self, corners: [(Int, Int)]) -> List<Point> {
   ring = points(corners.map(((x, y)) => (@column * lot_size + x, @row * lot_size + y)))
   if @is_clockwise { ring.reversed() } else { ring }
+}
+
+pub fn Sketch.geometry_json(self) -> Text {
+  parts = @polygons().map(polygon => {
+    ([polygon.shell] + polygon.holes).map(ring => (ring + [ring[0]]).map(each => [each.x, each.y]))
+  })
+
+  if parts.size == 1 {
+    return json.object().text("type", "Polygon").put("coordinates", parts[0]).finish()
+  }
+
+  json.object().text("type", "MultiPolygon").put("coordinates", parts).finish()
 }
 
 data Role { building: Int, is_hole: Bool }
