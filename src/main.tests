@@ -1,7 +1,8 @@
 // These tests run the real main on a simulated machine.
 import json
 import server/scenarios {
-  CommandResult, check_all_or_nothing, check_concurrent, read_file, run_command, write_file,
+  CommandResult, check_all_or_nothing, check_concurrent, main_host, read_file, run_command,
+  write_file,
 }
 import ./model { Outcome, Tenths }
 import ./sketches { Sketch, Village }
@@ -93,6 +94,11 @@ test "files on different grids are refused, and one file's grid is passed on" wi
     expect run_command("north north -o same").exit_code == 0
     expect run_command("ana south -o o").exit_code == 0
     expect json.parse(read_file("o/merged.geojson") else "").at("crs").at("name").text() == "south"
+    expect run_command("north ana -o n").exit_code == 0
+    for name in ["merged", "replaced", "queued"] {
+      expect json.parse(read_file("n/{name}.geojson") else "").at("crs").json()
+        == `{"name":"north"}`
+    }
   })
 }
 
@@ -104,6 +110,17 @@ test "nothing is overwritten" with scenarios {
     expect run_command("ana ben -o ana") == refusal(3, ["can't save ana: it already exists"])
     expect read_file("o/queue.csv") == "half reviewed"
     expect read_file("ana") == ana.utf8_lossy()
+  })
+}
+
+test "the folder may be an empty one, but its parent has to exist" with scenarios {
+  with_tool(() => {
+    main_host().edit_disk(disk => { disk.folders["empty"] = true })
+    expect run_command("ana ben -o empty").exit_code == 0
+    expect ids_in("empty/replaced.geojson") == ["second/1"]
+    expect run_command("ana ben -o no/o") == refusal(3, ["can't save no/o: no such file or folder"])
+    expect run_command("ana ben -o .")
+      == refusal(3, ["can't save .: the path or the operation is invalid"])
   })
 }
 

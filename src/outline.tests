@@ -50,3 +50,15 @@ test "an outline is accepted just when the slab model finds a clear inside" (
     expect area_of(shell.points(), holes) fails _
   }
 }
+
+test "two parts are accepted just when the slab model finds no ground in both" (a: Ring, b: Ring) {
+  parts = [Polygon { shell: a.points() }, Polygon { shell: b.points() }]
+  cells = cut_into_cells([a.points(), b.points()])
+  is_clear = cells.all(cell => cell.depths.all(depth => depth >= 0) and cell.depths.sum() <= 1)
+  area = area_where(cells, depths => depths.sum())
+  if is_clear and area.is_positive() {
+    expect Outline(parts).area == area
+  } else {
+    expect Outline(parts) fails _
+  }
+}

@@ -55,9 +55,10 @@ test "the tables list the queue and every overlap" {
 }
 
 test "a feature keeps what it came with, apart from old labels" {
-  geometry = `"geometry":{"type":"Polygon","coordinates":[[[0,0],[0,3.0],[3,0],[0,0]]]}`
+  geometry = `"geometry":{"type":"Polygon","coordinates":[[[0,0],[0,3.0],[3,0,2.5],[0,0]]]}`
   given = `{"type":"FeatureCollection","crs":{"type":"name"},"features":[{"type":"Feature","id":1,`
-    + `"properties":{"note":"é\n","depth":1.50,"review_rank":4,"review_source":"second"},`
+    + `"properties":{"note":"é\n","depth":1.50,"review_rank":4,"review_source":"second",`
+    + `"review_kind":"split","review_replaced_by":"first/2"},`
     + `"by":"Ana",`
     + geometry
     + "}]}"
