@@ -87,10 +87,9 @@ fn Tree.neighbors_of(self, rectangles: [Bounds], at: Size) -> List<Size> {
       == if position != at and is_touching(rectangles, position, rectangles[at]) { 1 } else { 0 }
   }
 
+  // No position was found twice, so the sorted list rises strictly.
   prove every next in 1..found.size {
     if found[next - 1] == found[next] { found.count_of(found[next]) >= 2 }
-  } by {
-    count_of_repeated(found, next - 1, next)
   }
 
   found

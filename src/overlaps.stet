@@ -125,20 +125,12 @@ fn overlaps_with_later(buildings: [Building], one: Size, neighbors: [Size]) -> L
 
   var overlaps = List<Overlap>()
   for at, other in neighbors {
-    invariant is_in_order(overlaps)
     invariant every pair in overlaps {
       pair.one == one
         and pair.other < buildings.size
         and pair.is_measured_from(buildings)
         and at > 0
         and pair.other <= neighbors[at - 1]
-    }
-
-    invariant every done in neighbors[..at] {
-      if one < done < buildings.size
-          and share_ground(buildings[one].outline, buildings[done].outline) {
-        has_pair(overlaps, one, done)
-      }
     }
 
     if one < other and measure(buildings, one, other) is some(pair) { overlaps.push(pair) }

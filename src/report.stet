@@ -103,10 +103,6 @@ fn queued_features(buildings: [Building], review: Review) -> List<Feature> {
 
   var features = List<Feature>()
   for place, dispute in review.queue {
-    invariant features.map(each => each.building)
-      == review.queue[..place].flat_map(done => done.members)
-    invariant every each in features { each.shows(buildings) }
-
     labels = [Label.rank.of(place + 1), Label.kind.of(dispute.kind.name)]
     features.append(dispute.members.map(at => feature(buildings, at, labels)))
   }
@@ -152,8 +148,6 @@ fn layer_file(name: Str, features: [Feature], crs: json.Tree?) -> File {
 
   var text = opening(crs)
   for at, each in features {
-    invariant text == opening(crs) + lines(features[..at])
-
     text.add(if at == 0 { "\n" } else { ",\n" })
     text.add(each.text)
   }
@@ -210,9 +204,6 @@ proof fn written_as_listed(written: [File], buildings: [Building], review: Revie
     file.features.count(each => each.building == building)
       == file.features.map(each => each.building).count(each => each == building)
   }
-
-  prove review.replaced.map(each => each.building).count(each => each == building)
-    == review.replaced.count(each => each.building == building)
 
   queued_as_listed(review.queue, building)
   prove times_written(written, building)

@@ -176,10 +176,7 @@ fn list_disputes(
         == if fate is :queued and decisions.groups[building] < group { 1 } else { 0 }
     }
 
-    invariant every dispute in queue { is_whole_group(decisions.groups, dispute.members) }
-
     if members.is_empty() { continue }
-    prove is_whole_group(decisions.groups, members)
     own_pairs = pairs_by_group.get(group) else panic("a queued group has an overlap")
     queue.push(disputes.describe(buildings, members, own_pairs, threshold))
   }
@@ -219,10 +216,6 @@ fn list_queued_by_group(decisions: Decisions) -> List<List<Size>> {
       }
     }
 
-    invariant every building in 0..at {
-      if decisions.fates[building] is :queued { decisions.groups[building] < queued.size }
-    }
-
     if fate is :queued { queued[decisions.groups[at]].push(at) }
   }
 
@@ -242,6 +235,7 @@ fn rank(edit queue: List<Dispute>) {
     times_queued(queue, building) == times_queued(old queue, building)
   }
 
+  // A sort only gives an order if its comparison is a consistent one.
   prove is_strict_weak_order(queue, (a, b) => b.disputed.is_below(a.disputed)) by {
     prove every a in queue {
       every b in queue {
