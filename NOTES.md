@@ -31,7 +31,10 @@
   walls that only touch are allowed. An outline with no area, a courtyard that sticks out and parts
   that overlap are refused.
 - `10.0` and `1e1` are whole numbers. A height after the two coordinates is passed on, and not used.
-- Two buildings in one file can't have the same id, and `7` is the same as `"7"`.
+- Two buildings in one file can't have the same id, and `7` is the same as `"7"`. An id such as
+  `"#3"` also clashes with a third feature that has none.
+- queue.csv separates a group's names by spaces, even if an id has spaces of its own. Each building
+  in queued.geojson has its group's rank.
 - A `crs` member is copied to the layers. If both files have one and they differ, the run is refused.
   A collection's other members aren't copied.
 - A replaced building's properties stay with it in replaced.geojson, and aren't added to the kept one.
@@ -42,3 +45,4 @@
 - A match in a queued group shows as one in overlaps.csv, as a hint, but replaces nothing.
 - The folder that holds the output folder has to exist, and `--out .` is refused. A killed run may
   leave a folder named `.partial-tree-of-…` there, which the next run removes.
+- If the summary can't be printed, the exit code isn't 0, but the folder has been saved.

@@ -60,24 +60,43 @@ The exit code is 0 for success, even with a queue, 1 for faulty input, 2 for a w
 that can't be read, and 3 if the folder can't be saved.
 
 ## What's proved, and what's tested
-Proved, for any buildings:
-- Every building that was read is listed once among the kept, replaced or queued.
-- Two outlines match just when the rule above says so of the scores that were found, with no rounding.
-- A building is only replaced by its match, and that match is kept.
-- A pair whose shared area comes out as zero is never an overlap, so it's never a match.
-- Of two buildings that were found to overlap, at most one is kept.
+Proved, for any run that has memory enough to finish. Here an area is the one that the program's
+geometry gives for one outline or two. That it's the true area is only tested.
+- Each feature in the two files becomes one building, with a name of its own, and has one line in
+  just one of the three layers that are passed on to be saved. They have no other features.
+- Every two buildings that share some area are listed as an overlap, once, with that area and the
+  score that follows from it. No others are, so a pair that shares no area is never a match.
+- Two outlines match just when the rule above says so, with no rounding, at the user's threshold.
+  A threshold is always above 0 and at most 1.
+- A building is only replaced by its match. That match is in the merged layer, and is by the
+  volunteer that `--keep` names.
+- No two buildings in the merged layer share any area, and one that overlaps nothing is always there.
+- Two buildings are in one group just when a chain of overlaps joins them, and each entry in the
+  queue is one whole group.
 - A building is queued just when its group has an overlap within one volunteer's work, or one with an
   unmatched outline.
-- The queue is in order of the disputed areas that were found, given enough memory to compare them.
-- Adding, subtracting, multiplying, dividing and comparing fractions is exact. That a common factor
-  leaves no remainder is checked on every call.
+- The queue is in order of the disputed areas that were found.
+- Adding, subtracting, multiplying, dividing and comparing fractions is exact.
+- Files are only written by the library's call that saves a whole folder, which is never asked to
+  replace one.
+
+Checked on every run:
+- Each outline has a clear inside, or the run is refused. It's proved that no outline gets past this
+  check, and tested that the check refuses the right ones.
+- Dividing a fraction's terms by their common factor leaves no remainder.
 
 Only tested:
-- The geometry: finding the pairs, their areas and scores, that a shared wall has no area, disputed
-  ground, and which outlines are refused. It's compared with two slow models, and with clipping.
-- Joining buildings into groups, which of two duplicates is kept, and whether a queued group is a
-  split or a conflict.
-- Reading and writing the files, including kills, power cuts, a failing disk and two runs at once.
+- The geometry: the area of an outline, the area that two share, and that a shared wall has none.
+  It's compared with a slow model that cuts the map into slabs, and with clipping.
+- A group's disputed ground, whether it's a split or a conflict, and the order of ties in the queue.
+- How one feature's corners, id and properties are read, and what its line then says. So are the two
+  tables, the summary, and reading a threshold from its text.
+- That fractions are printed in lowest terms. No decision depends on that.
+- That the saved folder has those files, whole or not at all, despite kills, power cuts, a failing
+  disk and two runs at once.
+
+A slow model of the whole comparison checks all five files and the summary, on generated villages
+with slanted walls, courtyards and buildings in two parts.
 
 A town of 140,000 buildings takes about 4 seconds and 240 MB. Time grows with the square of one
 outline's corners (two of 10,000 take 1.5 seconds), and of one queued group's size if its walls are
