@@ -126,11 +126,22 @@ fn build_tree(rectangles: [Bounds], edit positions: [Size]) -> Tree {
   }
 
   bounds = Bounds.around(positions.map(at => rectangles[at]))
+
+  // So a search that misses `bounds` misses all of these rectangles.
+  prove every at in positions { at < rectangles.size and bounds.contains(rectangles[at]) }
+
   if positions.size == 1 { return Tree { bounds, content: :leaf(positions[0]) } }
 
   is_wide = bounds.high.x - bounds.low.x > bounds.high.y - bounds.low.y
   positions.sort_by_int(at => if is_wide { rectangles[at].low.x } else { rectangles[at].low.y })
   middle = positions.size / 2
+
+  // Each position goes to one half or the other.
+  prove every position: Size {
+    (old positions).count_of(position)
+      == positions[..middle].count_of(position) + positions[middle..].count_of(position)
+  }
+
   before = build_tree(rectangles, edit positions[..middle])
   after = build_tree(rectangles, edit positions[middle..])
   Tree { bounds, content: :halves([before, after]) }
