@@ -1,5 +1,5 @@
 #!/usr/bin/env python3
-"""Runs the built program on a town that's all one queued group, and checks its time and its area.
+"""Runs the built program on maps that are all one queued group, and checks its time and its area.
 
 The time is compared with that of as many plain duplicates, so the machine's speed doesn't count.
 The number of buildings can be given as an argument.
@@ -31,6 +31,26 @@ def dense_town(shift=0):
     return [trace(x * 1100 + shift, y * 1100 + shift) for x in range(side) for y in range(side)]
 
 
+def row(count, spacing):
+    return [trace(x * spacing, 0) for x in range(count)]
+
+
+def long_outline(count, spacing):
+    """Its back wall slants through every house in the row, and crosses each at a new fraction."""
+    end = count * spacing + 7
+    return [(-100, -100), (end, -100), (end, 950), (-100, 851)]
+
+
+# The ways in which overlaps can join a whole map: the kind of group, and what each volunteer drew.
+MAPS = {
+    # One volunteer's imagery is 3 m out, so each house overlaps its neighbors' tracings.
+    "shifted": ("conflict", dense_town(), dense_town(shift=300)),
+    # One volunteer's houses each run into the next.
+    "own_overlaps": ("conflict", [], row(BUILDINGS, 930)),
+    "terrace": ("split", [long_outline(BUILDINGS, 1100)], row(BUILDINGS, 1100)),
+}
+
+
 def run(name, first, second):
     """Returns the seconds of processor time that the program took."""
     for path, rings in (("first", first), ("second", second)):
@@ -53,21 +73,24 @@ def remainder(fraction):
     return terms[0] * pow(terms[1], -1, PRIME) % PRIME
 
 
-def check_group(name, first, second):
+def check_group(name, kind, first, second):
     (group,) = csv.DictReader(open(f"{name}/queue.csv"))
-    assert len(group["buildings"].split()) == len(first + second), name
+    assert group["kind"] == kind and len(group["buildings"].split()) == len(first + second), name
 
+    # No ground is under three outlines. What's under two is disputed only if one volunteer drew both.
     doubled = sum(p[0] * q[1] - p[1] * q[0] for r in first + second for p, q in zip(r, r[1:] + r[:1]))
     ground = remainder(f"{doubled}/2")
-    for row in csv.DictReader(open(f"{name}/overlaps.csv")):
-        ground -= 2 * remainder(row["shared_area"])
+    for pair in csv.DictReader(open(f"{name}/overlaps.csv")):
+        is_own = pair["one"].split("/")[0] == pair["other"].split("/")[0]
+        ground -= (1 if is_own else 2) * remainder(pair["shared_area"])
     assert remainder(group["disputed_area"]) == ground % PRIME, name
 
 
 usual = run("duplicates", dense_town(), dense_town())
+slowdowns = {}
+for name, (kind, first, second) in MAPS.items():
+    slowdowns[name] = round(run(name, first, second) / usual)
+    check_group(name, kind, first, second)
 
-# The second volunteer's imagery is 3 m out, so each house overlaps its neighbors' tracings.
-first, second = dense_town(), dense_town(shift=300)
-slowdown = run("shifted", first, second) / usual
-check_group("shifted", first, second)
-assert slowdown <= MAX_SLOWDOWN, f"it took {slowdown:.0f} times as long as duplicates do"
+print(f"times as long as duplicates: {slowdowns}")
+assert max(slowdowns.values()) <= MAX_SLOWDOWN
