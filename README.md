@@ -98,6 +98,8 @@ Only tested:
 A slow model of the whole comparison checks all five files and the summary, on generated villages
 with slanted walls, courtyards and buildings in two parts.
 
-A town of 140,000 buildings takes about 4 seconds and 240 MB. Time grows with the square of one
-outline's corners (two of 10,000 take 1.5 seconds), and of one queued group's size if its walls are
-slanted (20,000 buildings take 5 seconds).
+A town of 140,000 buildings takes about 2 seconds and 240 MB. If overlaps join it all into one
+group, as when one volunteer's imagery is a few meters out, it takes 7 seconds and 360 MB on a
+centimeter grid, and 40 seconds on a millimeter grid, where the exact fractions are longer. Time
+grows with the square of one outline's corners: two of 10,000 take a second, and one building in
+10,000 parts takes 17.

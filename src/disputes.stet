@@ -51,13 +51,12 @@ fn is_drawn_as(
   [whole] = wholes else return false
   if pieces.size < 2 or not pairs.all(pair => pair.involves(whole)) { return false }
 
-  var shared = Fraction.whole(0), pieces_area = Fraction.whole(0)
-  for pair in pairs {
-    piece_area = buildings[pair.partner_of(whole)].outline.area
-    if not threshold.is_met_by(pair.shared.divided_by(piece_area)) { return false }
-    shared = shared.plus(pair.shared)
-    pieces_area = pieces_area.plus(piece_area)
+  piece_areas = pairs.map(pair => buildings[pair.partner_of(whole)].outline.area)
+  for at, pair in pairs {
+    if not threshold.is_met_by(pair.shared.divided_by(piece_areas[at])) { return false }
   }
 
+  shared = Fraction.sum(pairs.map(pair => pair.shared))
+  pieces_area = Fraction.sum(piece_areas)
   threshold.is_met_by(overlaps.score_of(shared, buildings[whole].outline.area, pieces_area))
 }

@@ -78,6 +78,44 @@ pub fn Fraction.plus(self, other: Fraction) -> Fraction {
   }
 }
 
+// Each new denominator makes a total longer, so use this and not `plus` in a loop. Adding by halves
+// leaves only a few additions that are long.
+pub fn Fraction.sum(terms: [Fraction]) -> Fraction {
+  claim result.equals_ratio(sum_numerator(terms), sum_denominator(terms))
+  claim if terms.is_empty() { result.numerator.value() == 0 }
+
+  if terms.is_empty() { return Fraction.whole(0) }
+  if terms.size == 1 { return terms[0] }
+
+  middle = terms.size / 2
+  front = Fraction.sum(terms[..middle])
+  back = Fraction.sum(terms[middle..])
+  total = front.plus(back)
+  proof sum_splits(terms, middle)
+  proof sum_of_ratios(
+    total,
+    front,
+    back,
+    sum_numerator(terms[..middle]),
+    sum_denominator(terms[..middle]),
+    sum_numerator(terms[middle..]),
+    sum_denominator(terms[middle..]),
+  )
+  total
+}
+
+// The sum by the school rule, with one term at a time and nothing cancelled.
+pub spec fn sum_numerator(terms: [Fraction]) -> Int {
+  last = terms.last() else return 0
+  rest = terms[..terms.size - 1]
+  sum_numerator(rest) * last.denominator.value() + last.numerator.value() * sum_denominator(rest)
+}
+
+pub spec fn sum_denominator(terms: [Fraction]) -> Int {
+  last = terms.last() else return 1
+  sum_denominator(terms[..terms.size - 1]) * last.denominator.value()
+}
+
 pub fn Fraction.minus(self, other: Fraction) -> Fraction {
   claim result.equals_ratio(
     @numerator.value() * other.denominator.value() - other.numerator.value() * @denominator.value(),
@@ -142,4 +180,42 @@ pub proof fn order_has_no_gap(low: Fraction, high: Fraction, third: Fraction) {
 pub proof fn Fraction.rewrite_ratio(self, top: Int, bottom: Int, new_top: Int, new_bottom: Int) {
   require @equals_ratio(top, bottom), bottom > 0, top * new_bottom == new_top * bottom
   claim @equals_ratio(new_top, new_bottom)
+}
+
+proof fn sum_splits(terms: [Fraction], middle: Int) {
+  require 0 <= middle <= terms.size
+  claim sum_denominator(terms)
+    == sum_denominator(terms[..middle]) * sum_denominator(terms[middle..])
+  claim sum_numerator(terms)
+    == sum_numerator(terms[..middle]) * sum_denominator(terms[middle..])
+      + sum_numerator(terms[middle..]) * sum_denominator(terms[..middle])
+
+  if middle < terms.size { sum_splits(terms[..terms.size - 1], middle) }
+}
+
+// If `left` is a/b and `right` is c/d, their sum can be written in those terms.
+proof fn sum_of_ratios(
+  total: Fraction,
+  left: Fraction,
+  right: Fraction,
+  a: Int,
+  b: Int,
+  c: Int,
+  d: Int,
+) {
+  require left.equals_ratio(a, b), right.equals_ratio(c, d)
+  require total.equals_ratio(
+    left.numerator.value() * right.denominator.value()
+      + right.numerator.value() * left.denominator.value(),
+    left.denominator.value() * right.denominator.value(),
+  )
+  claim total.equals_ratio(a * d + c * b, b * d)
+
+  total.rewrite_ratio(
+    left.numerator.value() * right.denominator.value()
+      + right.numerator.value() * left.denominator.value(),
+    left.denominator.value() * right.denominator.value(),
+    a * d + c * b,
+    b * d,
+  )
 }

@@ -37,6 +37,13 @@ test "a sum may outgrow 128 bits" {
   expect total == Fraction.whole(0)
 }
 
+test "adding by halves gives the same terms as adding one by one" (ratios: List<(Top, Bottom)>) {
+  terms = ratios.map(((top, bottom)) => Fraction(top, bottom))
+  var total = Fraction.whole(0)
+  for term in terms { total = total.plus(term) }
+  expect Fraction.sum(terms) == total
+}
+
 test "an approximation has two places" {
   expect Fraction.whole(0).approximate() == "0.00"
   expect Fraction(1, 15).approximate() == "0.07"

@@ -50,11 +50,7 @@ pub fn Region.combined(parts: [Region]) -> Region {
   }
 }
 
-pub fn Region.area(self) -> Fraction {
-  var area = Fraction.whole(0)
-  for wall in @walls { area = area.plus(wall.shoelace_term()) }
-  area
-}
+pub fn Region.area(self) -> Fraction { Fraction.sum(@walls.map(wall => wall.shoelace_term())) }
 
 // Each piece of ground counts as many times as the product of its two depths.
 pub fn Region.shared_area(self, other: Region) -> Fraction {
@@ -67,22 +63,22 @@ pub fn Region.shared_area(self, other: Region) -> Fraction {
 fn Region.terms_inside(self, other: Region, nudge: Nudge) -> Fraction {
   claim if not @bounds.touches(other.bounds) { result.numerator.value() == 0 }
 
-  var total = Fraction.whole(0)
+  var terms = List<Fraction>()
   for wall in @walls {
     var passage = Passage {}
     passage.add(wall, other, nudge)
     if passage.start_depth == 0 and passage.crossings.is_empty() { continue }
-    total = total.plus(wall.shoelace_term().times(passage.mean_depth()))
+    terms.push(wall.shoelace_term().times(passage.mean_depth()))
   }
 
-  total
+  Fraction.sum(terms)
 }
 
 // Returns the area of the ground that's in at least one of the regions, none of which may have a
 // depth other than 0 or 1. That ground is surrounded by the parts of walls that are inside no other
 // region. Each region is nudged further than those before it.
 pub fn covered_area(regions: [Region]) -> Fraction {
-  var total = Fraction.whole(0)
+  var terms = List<Fraction>()
   for at, neighbors in grid.find_neighbors(regions.map(region => region.bounds)) {
     for wall in regions[at].walls {
       var passage = Passage {}
@@ -90,11 +86,11 @@ pub fn covered_area(regions: [Region]) -> Fraction {
         passage.add(wall, regions[other], if at > other { :forward } else { :back })
       }
 
-      total = total.plus(wall.shoelace_term().times(passage.share_outside()))
+      terms.push(wall.shoelace_term().times(passage.share_outside()))
     }
   }
 
-  total
+  Fraction.sum(terms)
 }
 
 // Which way something is nudged, as seen from what it's compared with.
@@ -135,26 +131,26 @@ fn Passage.add(edit self, wall: Wall, region: Region, nudge: Nudge) {
 }
 
 fn Passage.mean_depth(self) -> Fraction {
-  var mean = Fraction.whole(@start_depth)
-  for crossing in @crossings {
-    rest = Fraction.whole(1).minus(crossing.along)
-    mean = if crossing.depth_change > 0 { mean.plus(rest) } else { mean.minus(rest) }
-  }
+  changes = @crossings.map(crossing => {
+    end = Fraction.whole(1)
+    if crossing.depth_change > 0 { end.minus(crossing.along) } else { crossing.along.minus(end) }
+  })
 
-  mean
+  Fraction.whole(@start_depth).plus(Fraction.sum(changes))
 }
 
 // Returns how much of the wall is at depth 0.
 fn Passage.share_outside(take self) -> Fraction {
   @crossings.sort_with((a, b) => a.along.is_less_than(b.along))
-  var share = Fraction.whole(0), reached = Fraction.whole(0), depth = @start_depth
+  var stretches = List<Fraction>(), reached = Fraction.whole(0), depth = @start_depth
   for crossing in @crossings {
-    if depth == 0 { share = share.plus(crossing.along.minus(reached)) }
+    if depth == 0 { stretches.push(crossing.along.minus(reached)) }
     reached = crossing.along
     depth += crossing.depth_change
   }
 
-  if depth == 0 { share.plus(Fraction.whole(1).minus(reached)) } else { share }
+  if depth == 0 { stretches.push(Fraction.whole(1).minus(reached)) }
+  Fraction.sum(stretches)
 }
 
 fn Wall.bounds(self) -> Bounds { Bounds.between(@start, @end) }
