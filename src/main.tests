@@ -102,6 +102,16 @@ test "files on different grids are refused, and one file's grid is passed on" wi
   })
 }
 
+fn named_crs(name: Str) -> Text { `{"type":"name","properties":{"name":"` + name + `"}}` }
+
+test "one grid may be named in the short way and the long way" with scenarios {
+  with_tool(() => {
+    write_file("short", empty_layer(named_crs("EPSG:32737")))
+    write_file("long", empty_layer(named_crs("urn:ogc:def:crs:EPSG::32737")))
+    expect run_command("short long -o o").exit_code == 0
+  })
+}
+
 test "nothing is overwritten" with scenarios {
   with_tool(() => {
     expect run_command("ana ben -o o").exit_code == 0
