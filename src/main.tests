@@ -112,6 +112,26 @@ test "one grid may be named in the short way and the long way" with scenarios {
   })
 }
 
+// Ways to name a grid. Those with the same `grid` name the same one.
+table Crs         | grid: Int | written: Str {
+  short           | 1         | "EPSG:32737"
+  long            | 1         | "urn:ogc:def:crs:EPSG::32737"
+  versioned       | 1         | "urn:ogc:def:crs:EPSG:6.6:32737"
+  next_zone       | 2         | "EPSG:32738"
+  next_zone_long  | 2         | "urn:ogc:def:crs:EPSG::32738"
+  other_authority | 3         | "urn:ogc:def:crs:ESRI::32737"
+  home_made       | 4         | "32737"
+}
+
+test "two files are refused just when they name different grids" with scenarios {
+  (one, other) = (each(Crs.all), each(Crs.all))
+  with_tool(() => {
+    write_file("one", empty_layer(named_crs(one.written)))
+    write_file("two", empty_layer(named_crs(other.written)))
+    expect run_command("one two -o o").exit_code == if one.grid == other.grid { 0 } else { 1 }
+  })
+}
+
 test "nothing is overwritten" with scenarios {
   with_tool(() => {
     expect run_command("ana ben -o o").exit_code == 0
