@@ -35,7 +35,8 @@
   `"#3"` also clashes with a third feature that has none.
 - queue.csv separates a group's names by spaces, even if an id has spaces of its own. Each building
   in queued.geojson has its group's rank.
-- A `crs` member is copied to the layers. If both files have one and they differ, the run is refused.
+- A `crs` member is copied to the layers. If the files name different grids, the run is refused.
+  `EPSG:32737` and `urn:ogc:def:crs:EPSG::32737` are one grid, and other names have to be the same.
   A collection's other members aren't copied.
 - A replaced building's properties stay with it in replaced.geojson, and aren't added to the kept one.
 - An input's own `review_source`, `review_replaced_by`, `review_rank` and `review_kind` are dropped,

@@ -3,6 +3,7 @@ import cli
 import file_trees
 import io
 import system
+import ./crs { is_same_grid }
 import ./layer { Layer, Source }
 import ./report
 import ./review
@@ -76,7 +77,7 @@ fn run(options: Options) {
   first = load(options.first.path(), options.first.text(), :first, edit problems)
   second = load(options.second.path(), options.second.text(), :second, edit problems)
   (some(a), some(b)) = (first, second) else fail Failure.bad_input(problems)
-  if a.crs is some(one) and b.crs is some(other) and not one.root().equals(other.root()) {
+  if a.crs is some(one) and b.crs is some(other) and not is_same_grid(one, other) {
     fail Failure.bad_input(["the files have different crs members, so they aren't on one grid"])
   }
 
