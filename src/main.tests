@@ -112,6 +112,18 @@ test "one grid may be named in the short way and the long way" with scenarios {
   })
 }
 
+test "files are refused if their geometries name different grids" with scenarios {
+  with_tool(() => {
+    polygon = `"type":"Polygon",`
+    for (name, grid) in [("west", "EPSG:32736"), ("east", "EPSG:32737")] {
+      write_file(name, ana.utf8_lossy().replace(polygon, "{polygon}\"crs\":{named_crs(grid)},"))
+    }
+
+    expect run_command("west east -o o")
+      == refusal(1, ["the files have different crs members, so they aren't on one grid"])
+  })
+}
+
 // Ways to name a grid. Those with the same `grid` name the same one.
 table Crs         | grid: Int | written: Str {
   short           | 1         | "EPSG:32737"
