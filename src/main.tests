@@ -144,6 +144,39 @@ test "two files are refused just when they name different grids" with scenarios 
   })
 }
 
+// A file of two buildings has five objects that may have a crs. `named` is for each in turn.
+fn layer_naming(named: [Crs?]) -> Text {
+  features = named[1..].chunks(2).map(own => {
+    geometry = object_with("Polygon", own[1]).raw("coordinates", "[[[0,0],[3,0],[0,3],[0,0]]]")
+    object_with("Feature", own[0]).object("geometry", geometry).finish()
+  })
+
+  object_with("FeatureCollection", named[0]).raw_list("features", features).finish()
+}
+
+fn object_with(kind: Str, named: Crs?) -> json.Writer {
+  object = json.object().text("type", kind)
+  if named is some(grid) { object.raw("crs", named_crs(grid.written)) } else { object }
+}
+
+test "wherever two grids are named, the run is refused, and one grid is passed on" with scenarios {
+  var named = List<Crs?>.filled(10, none)
+  later = each(1..10)
+  other = each(Crs.long, Crs.next_zone)
+  named[each(0..later)] = Crs.short
+  named[later] = other
+  with_tool(() => {
+    write_file("one", layer_naming(named[..5]))
+    write_file("two", layer_naming(named[5..]))
+    is_one_grid = other.grid == Crs.short.grid
+    expect run_command("one two -o o").exit_code == if is_one_grid { 0 } else { 1 }
+    if is_one_grid {
+      expect json.parse(read_file("o/merged.geojson") else "").at("crs").json()
+        == named_crs(Crs.short.written)
+    }
+  })
+}
+
 test "nothing is overwritten" with scenarios {
   with_tool(() => {
     expect run_command("ana ben -o o").exit_code == 0
