@@ -35,9 +35,10 @@
   `"#3"` also clashes with a third feature that has none.
 - queue.csv separates a group's names by spaces, even if an id has spaces of its own. Each building
   in queued.geojson has its group's rank.
-- A `crs` member is copied to the layers. If the files name different grids, the run is refused.
+- A `crs` member may be on a collection, a feature or a geometry, and the first is copied to the top
+  of the layers. If any two name different grids, in one file or in both, the run is refused.
   `EPSG:32737` and `urn:ogc:def:crs:EPSG::32737` are one grid, and other names have to be the same.
-  A collection's other members aren't copied.
+- A collection's other members aren't copied.
 - A replaced building's properties stay with it in replaced.geojson, and aren't added to the kept one.
 - An input's own `review_source`, `review_replaced_by`, `review_rank` and `review_kind` are dropped,
   so a merged layer can be compared with a third volunteer's.

@@ -1,5 +1,6 @@
 // Reads one volunteer's buildings from a GeoJSON FeatureCollection.
 import json
+import ./crs { read_crs }
 import ./grid { Point, max_coordinate }
 import ./outline { Outline, Polygon }
 
@@ -67,7 +68,7 @@ fn parse_collection(root: json.Node, source: Source) -> Layer {
   }
 
   buildings = parse_features(root.at("features").items().list(), source)
-  Layer { crs: if root.at("crs").has_value() { root.at("crs").tree() } else { none }, buildings }
+  Layer { crs: read_crs(root), buildings }
 }
 
 fn parse_features(features: [json.Node], source: Source) -> List<Building> {

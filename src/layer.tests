@@ -74,6 +74,14 @@ test "a file has to be a FeatureCollection" {
   expect problems_in(`{"type":"FeatureCollection"}`) == [`"features": is needed`]
 }
 
+test "a crs that differs from an earlier one is pointed out" {
+  expect problems_in(collection([
+    feature(`"crs":{"name":"north"},`, "[{triangle}]"),
+    feature(`"crs":null,`, "[{triangle}]"),
+    feature(`"crs":{"name":"south"},`, "[{triangle}]"),
+  ])) == [`"features[2].crs": must name the same grid as the rest of the file`]
+}
+
 test "a damaged file is read whole or refused with a reason" (position: u16, new_byte: u8?) {
   whole = collection([feature(`"id":1,"properties":{"a":1},`, "[[{triangle}]]", "MultiPolygon")])
   var contents = copy whole.bytes

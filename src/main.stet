@@ -77,7 +77,7 @@ fn run(options: Options) {
   first = load(options.first.path(), options.first.text(), :first, edit problems)
   second = load(options.second.path(), options.second.text(), :second, edit problems)
   (some(a), some(b)) = (first, second) else fail Failure.bad_input(problems)
-  if a.crs is some(one) and b.crs is some(other) and not is_same_grid(one, other) {
+  if a.crs is some(one) and b.crs is some(other) and not is_same_grid(one.root(), other.root()) {
     fail Failure.bad_input(["the files have different crs members, so they aren't on one grid"])
   }
 
