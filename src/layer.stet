@@ -25,6 +25,11 @@ pub data Member { name: Text, value_json: Text }
 // The volunteers may have used the same ids, so a name includes the source.
 pub fn Building.name(self) -> Text { "{@source.name}/{@id}" }
 
+// Ids differ within a file, so no two buildings in a run have the same name.
+pub proof fn names_tell_buildings_apart(one: Building, other: Building) {
+  claim if one.name() == other.name() { one.source == other.source and one.id == other.id }
+}
+
 // Every faulty feature is listed, so that they can all be mended before the next run.
 pub data BadLayer { problems: List<Text> }
 

@@ -35,6 +35,9 @@ claim never uses save except [run]
 fn main() -> u8 {
   claim if result == 0 { run never failed }
 
+  // Apart from --help, success means that a run finished, and so that its folder was saved.
+  claim if result == 0 { run returned _ or cli.report returned 0 }
+
   options = cli.read<Options>("footprints") catch e { return cli.report(e) }
   run(options) catch failure {
     return match failure {
