@@ -14,6 +14,18 @@
 - **What if one volunteer's own outlines overlap?** Their group is a conflict.
 - **What if an outline has no clear inside,** as when it crosses itself? The run is refused and
   writes nothing, since any area given to that outline would be a guess.
+- **Does disputed ground have to be printed exactly?** It is, though the spec only asks that of
+  shared areas. For one group of 2,000 slanted buildings the fraction can outgrow a spreadsheet's
+  cell, and for 140,000 it has 420,000 digits. Printing only the `rounded` column would avoid that.
+- **May ids have spaces?** They may, but queue.csv separates a group's names by spaces, so a program
+  that splits them there gets wrong names. queued.geojson has each building's rank, and is never in
+  doubt. One row for each building would settle it, but changes the table.
+- **May a volunteer's own properties be named like the review's?** A `review_source` such as "drone
+  survey" is dropped without warning, as an earlier run's label would be. The run could be refused
+  instead, unless the value is one that this program writes.
+- **Can one feature be a whole neighborhood,** as after a GIS has dissolved a layer? It's taken as
+  one building, so all that it overlaps is one group, and the run is slow (README.md has the times).
+  Each part could be taken as a building instead.
 
 ## Rules that must always hold
 1. Every input building appears once among the kept, replaced or queued.
@@ -30,11 +42,10 @@
 - A ring has to end where it starts, and may run either way around. Repeated corners, spikes and
   walls that only touch are allowed. An outline with no area, a courtyard that sticks out and parts
   that overlap are refused.
-- `10.0` and `1e1` are whole numbers. A height after the two coordinates is passed on, and not used.
+- `10.0` and `1e1` are whole numbers, and one of 16 or more digits may be in quotes. A height after
+  the two coordinates is passed on, and not used.
 - Two buildings in one file can't have the same id, and `7` is the same as `"7"`. An id such as
   `"#3"` also clashes with a third feature that has none.
-- queue.csv separates a group's names by spaces, even if an id has spaces of its own. Each building
-  in queued.geojson has its group's rank.
 - A `crs` member may be on a collection, a feature or a geometry, and the first is copied to the top
   of the layers. If any two name different grids, in one file or in both, the run is refused.
   `EPSG:32737` and `urn:ogc:def:crs:EPSG::32737` are one grid, and other names have to be the same.
@@ -46,5 +57,7 @@
   file before the second.
 - A match in a queued group shows as one in overlaps.csv, as a hint, but replaces nothing.
 - The folder that holds the output folder has to exist, and `--out .` is refused. A killed run may
-  leave a folder named `.partial-tree-of-…` there, which the next run removes.
+  leave a folder named `.partial-tree-of-…` there, which the next run with that `--out` removes.
+- `--out` can't be a link. An empty folder is replaced by the new one, so it loses permissions that
+  a new folder wouldn't have, such as a group's right to write.
 - If the summary can't be printed, the exit code isn't 0, but the folder has been saved.

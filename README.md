@@ -57,7 +57,8 @@ Features keep their geometry and properties, and gain `review_source`. Areas are
 units. Import the fractions into a spreadsheet as text, or it may take them for dates.
 
 The exit code is 0 for success, even with a queue, 1 for faulty input, 2 for a wrong option or a file
-that can't be read, and 3 if the folder can't be saved.
+that can't be read, and 3 if the folder can't be saved. Any other code means that the run was cut
+short or couldn't print its summary, and the folder is then whole or missing.
 
 ## What's proved, and what's tested
 Proved, for any run that has memory enough to finish. Here an area is the one that the program's
@@ -78,7 +79,7 @@ geometry gives for one outline or two. That it's the true area is only tested.
 - The queue is in order of the disputed areas that were found.
 - Adding, subtracting, multiplying, dividing and comparing fractions is exact.
 - Files are only written by the library's call that saves a whole folder, which is never asked to
-  replace one.
+  replace one. Apart from `--help`, the exit code is only 0 if that call succeeded.
 
 Checked on every run:
 - Each outline has a clear inside, or the run is refused. It's proved that no outline gets past this
@@ -91,6 +92,8 @@ Only tested:
 - A group's disputed ground, whether it's a split or a conflict, and the order of ties in the queue.
 - How one feature's corners, id and properties are read, and what its line then says. So are the two
   tables, the summary, and reading a threshold from its text.
+- That files which name different grids are refused. A file that names none is taken on trust.
+- That a file with nothing wrong is accepted.
 - That fractions are printed in lowest terms. No decision depends on that.
 - That the saved folder has those files, whole or not at all, despite kills, power cuts, a failing
   disk and two runs at once.
