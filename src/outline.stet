@@ -6,8 +6,13 @@ import ./region { Region }
 // One piece of a building. Its holes are courtyards.
 pub data Polygon { shell: List<Point>, holes: List<List<Point>> = [] }
 
-// The region's depth is 1 inside the building, and 0 everywhere else.
-pub type Outline { pub readonly region: Region, pub readonly area: Fraction }
+// The region's depth is 1 inside the building, and 0 everywhere else. `first_corner` is the one
+// that was drawn first, by which a reviewer can find the building.
+pub type Outline {
+  pub readonly region: Region,
+  pub readonly area: Fraction,
+  pub readonly first_corner: Point,
+}
   claim @area.is_positive() and @area == @region.area()
   claim has_clear_inside(@region)
 
@@ -24,7 +29,7 @@ pub fn Outline.new(polygons: [Polygon]) -> Outline {
   region = combine(polygons.map(polygon => polygon_region(polygon)), :parts_overlap)
   area = region.area()
   if not area.is_positive() { fail Flaw.no_area }
-  Outline { region, area }
+  Outline { region, area, first_corner: polygons[0].shell[0] }
 }
 
 fn polygon_region(polygon: Polygon) -> Region {

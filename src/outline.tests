@@ -20,6 +20,12 @@ test "repeated corners, spikes and touching walls are allowed" {
   expect Outline(wings).area == Fraction.whole(5)
 }
 
+test "the first corner is the first that was drawn, whichever way the ring runs" {
+  ring = points(each([(5, -1), (9, 0), (5, 3)], [(5, -1), (5, 3), (9, 0)]))
+  parts = [Polygon { shell: ring }, Polygon { shell: rectangle(0, 0, 2, 2) }]
+  expect Outline(parts).first_corner == Point { x: 5, y: -1 }
+}
+
 test "each flaw is named" {
   square = rectangle(0, 0, 4, 4)
   expect Outline([]) fails :no_area

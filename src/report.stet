@@ -34,7 +34,7 @@ spec fn lines(features: [Feature]) -> [u8] {
 }
 
 pub spec fn are_files_of(files: [File], buildings: [Building], review: Review) -> Bool {
-  files.size == 5
+  files.size == 6
     and files[0].name == "merged.geojson"
     and files[0].is_layer_of(buildings, review.kept)
     and files[1].name == "replaced.geojson"
@@ -43,6 +43,7 @@ pub spec fn are_files_of(files: [File], buildings: [Building], review: Review) -
     and files[2].is_layer_of(buildings, review.queue.flat_map(dispute => dispute.members))
     and files[3].features.is_empty()
     and files[4].features.is_empty()
+    and files[5].features.is_empty()
 }
 
 pub spec fn times_written(files: [File], building: Int) -> Int {
@@ -63,6 +64,7 @@ pub fn files(buildings: [Building], review: Review, crs: json.Tree?) -> List<Fil
     layer_file("queued.geojson", queued_features(buildings, review), crs),
     table_file("queue.csv", queue_table(buildings, review)),
     table_file("overlaps.csv", overlap_table(buildings, review)),
+    table_file("decisions.csv", decision_sheet(buildings, review)),
   ]
 }
 
@@ -189,6 +191,19 @@ fn overlap_table(buildings: [Building], review: Review) -> Text {
       "{pair.score}",
       "{is_match}",
     ])
+  }
+
+  text
+}
+
+fn decision_sheet(buildings: [Building], review: Review) -> Text {
+  var text = "rank,kind,building,x,y,decision\n"
+  for place, dispute in review.queue {
+    for at in dispute.members {
+      name = buildings[at].name()
+      corner = buildings[at].outline.first_corner
+      add_row(edit text, ["{place + 1}", dispute.kind.name, name, "{corner.x}", "{corner.y}", ""])
+    }
   }
 
   text

@@ -54,6 +54,18 @@ test "the tables list the queue and every overlap" {
   ]
 }
 
+test "the sheet has a row for each queued building" {
+  expect contents_of("decisions.csv", town()).lines() == [
+    "rank,kind,building,x,y,decision",
+    "1,conflict,first/50-60,50,0,",
+    "1,conflict,second/55-65,55,0,",
+    "2,split,first/20-40,20,0,",
+    "2,split,second/20-30,20,0,",
+    "2,split,second/30-40,30,0,",
+  ]
+  expect contents_of("decisions.csv", []) == "rank,kind,building,x,y,decision\n"
+}
+
 test "a feature keeps what it came with, apart from old labels" {
   geometry = `"geometry":{"type":"Polygon","coordinates":[[[0,0],[0,3.0],[3,0,2.5],[0,0]]]}`
   given = `{"type":"FeatureCollection","crs":{"type":"name"},"features":[{"type":"Feature","id":1,`
