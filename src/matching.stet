@@ -52,7 +52,7 @@ pub fn find_matches(buildings: [Building], pairs: [Overlap], threshold: Threshol
   proved require are_among(pairs, buildings.size)
   claim are_the_matches(buildings, pairs, threshold, result)
 
-  choices = list_choices(buildings.size, pairs)
+  choices = overlaps.list_pairs_by_building(buildings.size, pairs)
   var matches = List<Size?>.filled(buildings.size, none)
   for at, pair in pairs {
     invariant every done in 0..at {
@@ -78,7 +78,7 @@ fn qualifies(
   choices: [List<Size>],
 ) -> Bool {
   proved require at < pairs.size, are_among(pairs, buildings.size), choices.size == buildings.size
-  proved require every building, own in choices { are_choices_of(building, pairs, own) }
+  proved require every building, own in choices { overlaps.are_pairs_of(building, pairs, own) }
   claim result == is_match(buildings, pairs, threshold, at)
 
   pair = pairs[at]
@@ -87,28 +87,4 @@ fn qualifies(
     and [pair.one, pair.other].all(building => {
       choices[building].all(rival => rival == at or pairs[rival].score.is_less_than(pair.score))
     })
-}
-
-spec fn are_choices_of(building: Int, pairs: [Overlap], choices: [Size]) -> Bool {
-  every at in choices { at < pairs.size and pairs[at].involves(building) }
-    and every at, pair in pairs {
-      if pair.involves(building) { choices.has(at) }
-    }
-}
-
-// Returns, for each building, the positions of the pairs that it's in.
-fn list_choices(count: Size, pairs: [Overlap]) -> List<List<Size>> {
-  proved require are_among(pairs, count)
-  claim result.size == count
-  claim every building, own in result { are_choices_of(building, pairs, own) }
-
-  var choices = List.filled(count, List<Size>())
-  for at, pair in pairs {
-    invariant every building, own in choices { are_choices_of(building, pairs[..at], own) }
-
-    choices[pair.one].push(at)
-    choices[pair.other].push(at)
-  }
-
-  choices
 }

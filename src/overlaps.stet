@@ -197,3 +197,27 @@ pub fn score_of(shared: Fraction, area: Fraction, other_area: Fraction) -> Fract
   )
   score
 }
+
+pub spec fn are_pairs_of(building: Int, pairs: [Overlap], positions: [Size]) -> Bool {
+  every at in positions { at < pairs.size and pairs[at].involves(building) }
+    and every at, pair in pairs {
+      if pair.involves(building) { positions.has(at) }
+    }
+}
+
+// Returns, for each building, the positions of the pairs that it's in.
+pub fn list_pairs_by_building(count: Size, pairs: [Overlap]) -> List<List<Size>> {
+  proved require are_among(pairs, count)
+  claim result.size == count
+  claim every building, own in result { are_pairs_of(building, pairs, own) }
+
+  var by_building = List.filled(count, List<Size>())
+  for at, pair in pairs {
+    invariant every building, own in by_building { are_pairs_of(building, pairs[..at], own) }
+
+    by_building[pair.one].push(at)
+    by_building[pair.other].push(at)
+  }
+
+  by_building
+}
