@@ -7,6 +7,7 @@ import ./crs { is_same_grid }
 import ./layer { Layer, Source }
 import ./report
 import ./review
+import ./settlement { Verdict }
 import ./threshold { Threshold }
 
 // Compares two volunteers' building outlines, and writes a merged layer and a review queue.
@@ -66,11 +67,14 @@ fn run(options: Options) {
       }
   }
 
-  // What's saved is that comparison, and has each of those buildings once.
+  // What's saved is that comparison as it was settled, and has each of those buildings once.
   claim before save(_, files) {
-    any review.compare(buildings, _, _) returned outcome {
-      report.are_files_of(files, buildings, outcome)
-        and every building in 0..buildings.size { report.times_written(files, building) == 1 }
+    any review.compare(buildings, _, _) returned compared {
+      any settlement.settle(given, _) returned outcome {
+        identical(given, compared)
+          and report.are_files_of(files, buildings, outcome)
+          and every building in 0..buildings.size { report.times_written(files, building) == 1 }
+      }
     }
   }
 
@@ -86,12 +90,13 @@ fn run(options: Options) {
 
   crs = a.crs else b.crs
   buildings = a.buildings + b.buildings
-  outcome = review.compare(buildings, options.threshold, options.keep)
-  save(options.out.path(), report.files(buildings, outcome, crs)) catch e {
+  compared = review.compare(buildings, options.threshold, options.keep)
+  outcome = settlement.settle(compared, List<Verdict?>.filled(buildings.size, none))
+  save(options.out.path(), report.files(buildings, compared, outcome, crs)) catch e {
     fail Failure.write_failed("can't save {options.out.text()}: {e}")
   }
 
-  Console.print(report.summary(buildings, outcome))
+  Console.print(report.summary(buildings, compared, outcome))
 }
 
 // Returns none if the file has problems, which it adds to the list.

@@ -1,9 +1,10 @@
-// Turns a review into the text of its files. Nothing is decided here.
+// Turns a review and its settlement into the text of its files. Nothing is decided here.
 import csv
 import json
 import ./disputes { Dispute }
 import ./layer { Building, Member }
 import ./review { Review }
+import ./settlement { Settlement, Verdict }
 
 // `features` are those that a layer holds. A table has none.
 pub data File { name: Text, contents: Text, features: ProofOnly<List<Feature>> }
@@ -33,14 +34,14 @@ spec fn lines(features: [Feature]) -> [u8] {
   lines(features[..features.size - 1]) + (if features.size == 1 { "\n" } else { ",\n" }) + last.text
 }
 
-pub spec fn are_files_of(files: [File], buildings: [Building], review: Review) -> Bool {
+pub spec fn are_files_of(files: [File], buildings: [Building], outcome: Settlement) -> Bool {
   files.size == 6
     and files[0].name == "merged.geojson"
-    and files[0].is_layer_of(buildings, review.kept)
+    and files[0].is_layer_of(buildings, outcome.kept)
     and files[1].name == "replaced.geojson"
-    and files[1].is_layer_of(buildings, review.replaced.map(each => each.building))
+    and files[1].is_layer_of(buildings, outcome.replaced.map(each => each.building))
     and files[2].name == "queued.geojson"
-    and files[2].is_layer_of(buildings, review.queue.flat_map(dispute => dispute.members))
+    and files[2].is_layer_of(buildings, outcome.queue.flat_map(dispute => dispute.members))
     and files[3].features.is_empty()
     and files[4].features.is_empty()
     and files[5].features.is_empty()
@@ -50,61 +51,72 @@ pub spec fn times_written(files: [File], building: Int) -> Int {
   files.sum(file => file.features.count(each => each.building == building))
 }
 
-pub fn files(buildings: [Building], review: Review, crs: json.Tree?) -> List<File> {
-  claim are_files_of(result, buildings, review)
+pub fn files(
+  buildings: [Building],
+  review: Review,
+  outcome: Settlement,
+  crs: json.Tree?,
+) -> List<File> {
+  claim are_files_of(result, buildings, outcome)
   claim every building: Int {
-    times_written(result, building) == review.appearances(building)
+    times_written(result, building) == outcome.appearances(building)
   } by {
-    written_as_listed(result, buildings, review, building)
+    written_as_listed(result, buildings, outcome, building)
   }
 
   [
-    layer_file("merged.geojson", kept_features(buildings, review), crs),
-    layer_file("replaced.geojson", replaced_features(buildings, review), crs),
-    layer_file("queued.geojson", queued_features(buildings, review), crs),
-    table_file("queue.csv", queue_table(buildings, review)),
+    layer_file("merged.geojson", kept_features(buildings, outcome), crs),
+    layer_file("replaced.geojson", replaced_features(buildings, outcome), crs),
+    layer_file("queued.geojson", queued_features(buildings, outcome.queue), crs),
+    table_file("queue.csv", queue_table(buildings, outcome.queue)),
     table_file("overlaps.csv", overlap_table(buildings, review)),
-    table_file("decisions.csv", decision_sheet(buildings, review)),
+    table_file("decisions.csv", decision_sheet(buildings, outcome)),
   ]
 }
 
-pub fn summary(buildings: [Building], review: Review) -> Text {
-  // Each duplicate has one kept building, and the other kept ones overlap nothing.
+pub fn summary(buildings: [Building], review: Review, outcome: Settlement) -> Text {
+  // Each duplicate has one building that the comparison kept, and its other kept ones are new.
   duplicates = review.replaced.size
-  splits = review.queue.count(dispute => dispute.kind is :split)
-  queued = review.queue.sum(dispute => dispute.members.size)
+  splits = outcome.queue.count(dispute => dispute.kind is :split)
+  queued = outcome.queue.sum(dispute => dispute.members.size)
   """
-    {buildings.size.with_noun("building")}: {review.kept.size} kept, {duplicates} replaced, {queued} queued
+    {buildings.size.with_noun("building")}: {outcome.kept.size} kept, {outcome.replaced.size} replaced, {queued} queued
     new buildings: {review.kept.size - duplicates}
     duplicate pairs: {duplicates}
     drawn as several: {splits}
-    conflicts: {review.queue.size - splits}
+    conflicts: {outcome.queue.size - splits}
     """
 }
 
-fn kept_features(buildings: [Building], review: Review) -> List<Feature> {
-  claim result.map(each => each.building) == review.kept
+fn kept_features(buildings: [Building], outcome: Settlement) -> List<Feature> {
+  claim result.map(each => each.building) == outcome.kept
   claim every each in result { each.shows(buildings) }
 
-  review.kept.map(at => feature(buildings, at, []))
+  outcome.kept.map(at => feature(buildings, at, decision_labels(outcome.verdicts[at])))
 }
 
-fn replaced_features(buildings: [Building], review: Review) -> List<Feature> {
-  claim result.map(each => each.building) == review.replaced.map(each => each.building)
+fn replaced_features(buildings: [Building], outcome: Settlement) -> List<Feature> {
+  claim result.map(each => each.building) == outcome.replaced.map(each => each.building)
   claim every each in result { each.shows(buildings) }
 
-  review.replaced.map(each => {
-    keeper = buildings[review.pairs[each.pair].partner_of(each.building)]
-    feature(buildings, each.building, [Label.replaced_by.of(keeper.name())])
+  outcome.replaced.map(each => {
+    replaced_by = Label.replaced_by.of(each.successor.map(at => buildings[at].name()))
+    labels = [replaced_by] + decision_labels(outcome.verdicts[each.building])
+    feature(buildings, each.building, labels)
   })
 }
 
-fn queued_features(buildings: [Building], review: Review) -> List<Feature> {
-  claim result.map(each => each.building) == review.queue.flat_map(dispute => dispute.members)
+// A building that was never queued has no verdict.
+fn decision_labels(verdict: Verdict?) -> List<Member> {
+  if verdict is some(given) { [Label.decision.of(given.name)] } else { [] }
+}
+
+fn queued_features(buildings: [Building], queue: [Dispute]) -> List<Feature> {
+  claim result.map(each => each.building) == queue.flat_map(dispute => dispute.members)
   claim every each in result { each.shows(buildings) }
 
   var features = List<Feature>()
-  for place, dispute in review.queue {
+  for place, dispute in queue {
     labels = [Label.rank.of(place + 1), Label.kind.of(dispute.kind.name)]
     features.append(dispute.members.map(at => feature(buildings, at, labels)))
   }
@@ -118,6 +130,7 @@ table Label   | property: Str {
   replaced_by | "review_replaced_by"
   rank        | "review_rank"
   kind        | "review_kind"
+  decision    | "review_decision"
 }
 
 fn Label.of<T: json.Json>(self, value: T) -> Member {
@@ -169,9 +182,9 @@ fn table_file(name: Str, take contents: Text) -> File {
   File { name, contents, features: proof_only([]) }
 }
 
-fn queue_table(buildings: [Building], review: Review) -> Text {
+fn queue_table(buildings: [Building], queue: [Dispute]) -> Text {
   var text = "rank,kind,disputed_area,rounded,buildings\n"
-  for place, dispute in review.queue {
+  for place, dispute in queue {
     names = dispute.members.map(at => buildings[at].name()).join(" ")
     area = dispute.disputed
     add_row(edit text, ["{place + 1}", dispute.kind.name, "{area}", area.approximate(), names])
@@ -196,13 +209,16 @@ fn overlap_table(buildings: [Building], review: Review) -> Text {
   text
 }
 
-fn decision_sheet(buildings: [Building], review: Review) -> Text {
+// Settled groups stay on the sheet, since the next run starts again from the volunteers' files.
+fn decision_sheet(buildings: [Building], outcome: Settlement) -> Text {
   var text = "rank,kind,building,x,y,decision\n"
-  for place, dispute in review.queue {
+  for place, dispute in outcome.queue + outcome.settled {
+    rank = if place < outcome.queue.size { "{place + 1}" } else { "" }
     for at in dispute.members {
       name = buildings[at].name()
       corner = buildings[at].outline.first_corner
-      add_row(edit text, ["{place + 1}", dispute.kind.name, name, "{corner.x}", "{corner.y}", ""])
+      decision = outcome.verdicts[at].map(verdict => verdict.name) else ""
+      add_row(edit text, [rank, dispute.kind.name, name, "{corner.x}", "{corner.y}", decision])
     }
   }
 
@@ -211,16 +227,21 @@ fn decision_sheet(buildings: [Building], review: Review) -> Text {
 
 fn add_row(edit text: Text, cells: [Text]) { csv.add_exact_row(edit text, cells, ',', :lf) }
 
-proof fn written_as_listed(written: [File], buildings: [Building], review: Review, building: Int) {
-  require are_files_of(written, buildings, review)
-  claim times_written(written, building) == review.appearances(building)
+proof fn written_as_listed(
+  written: [File],
+  buildings: [Building],
+  outcome: Settlement,
+  building: Int,
+) {
+  require are_files_of(written, buildings, outcome)
+  claim times_written(written, building) == outcome.appearances(building)
 
   prove every file in written {
     file.features.count(each => each.building == building)
       == file.features.map(each => each.building).count(each => each == building)
   }
 
-  queued_as_listed(review.queue, building)
+  queued_as_listed(outcome.queue, building)
   prove times_written(written, building)
     == written[0].features.count(each => each.building == building)
       + written[1].features.count(each => each.building == building)

@@ -1,8 +1,17 @@
 import ./street { house }
 import ./threshold
 
-fn contents_of(name: Str, buildings: [Building], crs: json.Tree? = none) -> Text {
-  written = files(buildings, review.compare(buildings, threshold.usual, :first), crs)
+fn contents_of(
+  name: Str,
+  buildings: [Building],
+  crs: json.Tree? = none,
+  decided: [(Int, Verdict)] = [],
+) -> Text {
+  var verdicts = List<Verdict?>.filled(buildings.size, none)
+  for (at, verdict) in decided { verdicts[at] = verdict }
+
+  compared = review.compare(buildings, threshold.usual, :first)
+  written = files(buildings, compared, settlement.settle(compared, verdicts), crs)
   written.first_where(file => file.name == name)?.contents else panic("no such file")
 }
 
@@ -19,8 +28,8 @@ fn town() -> List<Building> {
   ]
 }
 
-fn ids_and_labels(name: Str) -> List<Text> {
-  json.parse(contents_of(name, town())).at("features").items().map(each => {
+fn ids_and_labels(name: Str, decided: [(Int, Verdict)] = []) -> List<Text> {
+  json.parse(contents_of(name, town(), none, decided)).at("features").items().map(each => {
     "{each.at("id").text()} {each.at("properties").json().replace("\"", "").replace("review_", "")}"
   })
 }
@@ -66,11 +75,44 @@ test "the sheet has a row for each queued building" {
   expect contents_of("decisions.csv", []) == "rank,kind,building,x,y,decision\n"
 }
 
+test "a settled group leaves the queue, and the sheet keeps every verdict" {
+  decided: List<(Int, Verdict)> = [(2, :drop), (6, :keep), (4, :keep)]
+  expect ids_and_labels("merged.geojson", decided) == [
+    `first/0-10 {source:first}`,
+    `second/55-65 {source:second,decision:keep}`,
+    `second/65-70 {source:second}`,
+  ]
+  expect ids_and_labels("replaced.geojson", decided) == [
+    `first/50-60 {source:first,replaced_by:second/55-65,decision:drop}`,
+    `second/1-11 {source:second,replaced_by:first/0-10}`,
+  ]
+  expect ids_and_labels("queued.geojson", decided) == [
+    `first/20-40 {source:first,rank:1,kind:split}`,
+    `second/20-30 {source:second,rank:1,kind:split}`,
+    `second/30-40 {source:second,rank:1,kind:split}`,
+  ]
+  expect contents_of("queue.csv", town(), none, decided).lines()[1..]
+    == ["1,split,0,0.00,first/20-40 second/20-30 second/30-40"]
+  expect contents_of("overlaps.csv", town(), none, decided) == contents_of("overlaps.csv", town())
+  expect contents_of("decisions.csv", town(), none, decided).lines()[1..] == [
+    "1,split,first/20-40,20,0,",
+    "1,split,second/20-30,20,0,keep",
+    "1,split,second/30-40,30,0,",
+    ",conflict,first/50-60,50,0,drop",
+    ",conflict,second/55-65,55,0,keep",
+  ]
+}
+
+test "a dropped building with no successor is replaced by null" {
+  expect ids_and_labels("replaced.geojson", [(2, :drop), (6, :drop)])[0]
+    == `first/50-60 {source:first,replaced_by:null,decision:drop}`
+}
+
 test "a feature keeps what it came with, apart from old labels" {
   geometry = `"geometry":{"type":"Polygon","coordinates":[[[0,0],[0,3.0],[3,0,2.5],[0,0]]]}`
   given = `{"type":"FeatureCollection","crs":{"type":"name"},"features":[{"type":"Feature","id":1,`
     + `"properties":{"note":"é\n","depth":1.50,"review_rank":4,"review_source":"second",`
-    + `"review_kind":"split","review_replaced_by":"first/2"},`
+    + `"review_kind":"split","review_replaced_by":"first/2","review_decision":"drop"},`
     + `"by":"Ana",`
     + geometry
     + "}]}"

@@ -24,7 +24,7 @@ pub spec fn Review.appearances(self, building: Int) -> Int {
     + times_queued(@queue, building)
 }
 
-spec fn times_queued(queue: [Dispute], building: Int) -> Int {
+pub spec fn times_queued(queue: [Dispute], building: Int) -> Int {
   queue.sum(dispute => dispute.members.count(each => each == building))
 }
 

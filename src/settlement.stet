@@ -1,7 +1,7 @@
 // Applies a reviewer's verdicts to the queue. A group leaves it whole, or not at all.
 import ./disputes { Dispute }
 import ./overlaps { Overlap }
-import ./review { Review }
+import ./review { Review, times_queued }
 
 // What the reviewer decided for one queued building.
 pub type Verdict = keep | drop
@@ -20,6 +20,12 @@ pub data Settlement {
 
 // A dropped building has no successor if no kept one shares its ground.
 pub data Removal { building: Size, successor: Size? }
+
+pub spec fn Settlement.appearances(self, building: Int) -> Int {
+  @kept.count(each => each == building)
+    + @replaced.count(each => each.building == building)
+    + times_queued(@queue, building)
+}
 
 pub fn settle(review: Review, verdicts: [Verdict?]) -> Settlement {
   pairs_of = overlaps.list_pairs_by_building(verdicts.size, review.pairs)
