@@ -1,0 +1,124 @@
+// Checks a sheet's rows against the comparison, and works out the verdict on each building.
+import ./fates { Decisions }
+import ./grid { Coordinate }
+import ./layer { Building, Source }
+import ./settlement { Verdict }
+import ./sheet { BadSheet, Fault, Row, Sheet }
+
+// What a row says: nothing, a verdict on its own building, or whose drawing of its group is right.
+type Decision = blank | own(Verdict) | side(Source)
+
+table parse_decision(lower_case: Str) -> Decision? {
+  ""       => :blank
+  "keep"   => :own(:keep)
+  "drop"   => :own(:drop)
+  "first"  => :side(:first)
+  "second" => :side(:second)
+  else     => none
+}
+
+// A row as it was understood. `building` is a position in the list that was compared.
+data Entry { row: Row, building: Size?, decision: Decision? }
+
+// The volunteers that rows have chosen for each queued group.
+type Sides = Set<(Size, Source)>
+
+// Returns an item for each building. Fails with every fault in the sheet, if it has any.
+pub fn from_sheet(filled: Sheet, buildings: [Building], sorting: Decisions) -> List<Verdict?> {
+  entries = list_entries(filled.rows, buildings)
+  sides = list_sides(entries, sorting)
+  faults = filled.faults + list_faults(entries, buildings, sorting, sides)
+  if not faults.is_empty() {
+    fail BadSheet { faults: faults.sorted_by(fault => fault.row) }
+  }
+
+  var verdicts = List<Verdict?>.filled(buildings.size, none)
+  for entry in entries {
+    at = entry.building else panic("an unknown building is a fault")
+    verdicts[at] = verdict_on(entry, buildings[at].source, sorting.groups[at], sides)
+  }
+
+  verdicts
+}
+
+fn list_entries(rows: [Row], buildings: [Building]) -> List<Entry> {
+  var positions = Map<Text, Size>()
+  for at, building in buildings { positions[building.name()] = at }
+
+  rows.map(row => {
+    decision = parse_decision(row.decision.lower_ascii())
+    Entry { row, building: positions.get(row.building), decision }
+  })
+}
+
+fn list_sides(entries: [Entry], sorting: Decisions) -> Sides {
+  var sides = Sides()
+  for entry in entries {
+    (some(at), some(:side(source))) = (entry.building, entry.decision) else continue
+    if sorting.fates[at] is :queued { sides.add((sorting.groups[at], source)) }
+  }
+
+  sides
+}
+
+fn verdict_on(entry: Entry, source: Source, group: Size, sides: Sides) -> Verdict? {
+  if entry.decision is some(:own(verdict)) { return verdict }
+  if sides.has((group, source)) { return :keep }
+  if sides.has((group, :first)) or sides.has((group, :second)) { :drop } else { none }
+}
+
+fn list_faults(
+  entries: [Entry],
+  buildings: [Building],
+  sorting: Decisions,
+  sides: Sides,
+) -> List<Fault> {
+  var times_listed = List.filled(buildings.size, 0)
+  for entry in entries {
+    if entry.building is some(at) { times_listed[at] += 1 }
+  }
+
+  entries.flat_map(entry => entry.faults(buildings, sorting, sides, times_listed))
+}
+
+fn Entry.faults(
+  self,
+  buildings: [Building],
+  sorting: Decisions,
+  sides: Sides,
+  times_listed: [Int],
+) -> List<Fault> {
+  var faults = List<Fault>()
+  if @decision is none {
+    faults.push(@fault("the decision \"{@row.decision}\" isn't keep, drop, first or second"))
+  }
+
+  at = @building else return faults + [@fault("the building is in neither file")]
+  if times_listed[at] > 1 { faults.push(@fault("the building is listed more than once")) }
+  if @decision != :blank and sorting.fates[at] is not :queued {
+    faults.push(@fault("the building isn't queued, so it can't have a decision"))
+  }
+
+  group = sorting.groups[at]
+  if @decision is some(:side(_)) and sides.has((group, :first)) and sides.has((group, :second)) {
+    faults.push(@fault("the building's group has both first and second"))
+  }
+
+  corner = buildings[at].outline.first_corner
+  if not (is_empty_or(@row.x, corner.x) and is_empty_or(@row.y, corner.y)) {
+    faults.push(@fault("x and y don't fit the building, which starts at {corner.x},{corner.y}"))
+  }
+
+  faults
+}
+
+fn Entry.fault(self, reason: Str) -> Fault {
+  Fault { row: @row.number, subject: @row.building, reason }
+}
+
+type Whole = Decimal(0)
+
+// A spreadsheet may save 50000000000 as 5.00E+10. Nothing is rounded in reading it.
+fn is_empty_or(cell: Str, coordinate: Coordinate) -> Bool {
+  cell.is_empty() or Whole.read(cell)?.units == coordinate
+}
