@@ -1,14 +1,17 @@
-// The command: reads the two layers, compares them, and saves the result as a new folder.
+// The command: reads the two layers, compares them, applies any reviewer's decisions, and saves the
+// result as a new folder.
 import cli
 import file_trees
 import io
 import system
 import ./crs { is_same_grid }
-import ./layer { Layer, Source }
+import ./layer { Building, Layer, Source }
 import ./report
-import ./review
+import ./review { Review }
 import ./settlement { Verdict }
+import ./sheet
 import ./threshold { Threshold }
+import ./verdicts
 
 // Compares two volunteers' building outlines, and writes a merged layer and a review queue.
 data Options {
@@ -17,6 +20,7 @@ data Options {
   out: cli.File,  // the folder to create, which may already exist if it's empty
   threshold: Threshold = threshold.usual,  // the least overlap for a match, such as 0.75 or 75%
   keep: Source = :first,  // whose outline to keep of two duplicates
+  decisions: cli.File?,  // a decisions.csv that a reviewer has filled in
 }
 
 Options is cli.Cli {
@@ -25,7 +29,10 @@ Options is cli.Cli {
   out as "-o --out FOLDER"
   threshold as "-t --threshold SHARE"
   keep as "--keep"
+  decisions as "--decisions SHEET"
 }
+
+data SheetFile { name: Text, contents: List<u8> }
 
 type Failure = bad_input(problems: List<Text>) | read_failed(Text) | write_failed(Text)
 
@@ -83,6 +90,7 @@ fn run(options: Options) {
   var problems = List<Text>()
   first = load(options.first.path(), options.first.text(), :first, edit problems)
   second = load(options.second.path(), options.second.text(), :second, edit problems)
+  filled = if options.decisions is some(file) { load_sheet(file) } else { none }
   (some(a), some(b)) = (first, second) else fail Failure.bad_input(problems)
   if a.crs is some(one) and b.crs is some(other) and not is_same_grid(one.root(), other.root()) {
     fail Failure.bad_input(["the files have different crs members, so they aren't on one grid"])
@@ -91,12 +99,14 @@ fn run(options: Options) {
   crs = a.crs else b.crs
   buildings = a.buildings + b.buildings
   compared = review.compare(buildings, options.threshold, options.keep)
-  outcome = settlement.settle(compared, List<Verdict?>.filled(buildings.size, none))
+  outcome = settlement.settle(compared, read_verdicts(filled, buildings, compared))
   save(options.out.path(), report.files(buildings, compared, outcome, crs)) catch e {
     fail Failure.write_failed("can't save {options.out.text()}: {e}")
   }
 
+  print_messages(report.held_back_warnings(buildings, outcome))
   Console.print(report.summary(buildings, compared, outcome))
+  if filled is not none { Console.print(report.review_summary(outcome)) }
 }
 
 // Returns none if the file has problems, which it adds to the list.
@@ -111,6 +121,19 @@ fn load(path: Path, name: Str, source: Source, edit problems: List<Text>) -> Lay
   layer.parse(contents, source) catch e {
     for problem in e.problems { problems.push("{name}: {problem}") }
     none
+  }
+}
+
+fn load_sheet(file: cli.File) -> SheetFile {
+  contents = io.read(file.path()) catch e { fail Failure.read_failed("{e}") }
+  SheetFile { name: file.text(), contents }
+}
+
+// With no sheet, nothing is decided.
+fn read_verdicts(filled: SheetFile?, buildings: [Building], compared: Review) -> List<Verdict?> {
+  file = filled else return List<Verdict?>.filled(buildings.size, none)
+  verdicts.from_sheet(sheet.parse(file.contents), buildings, compared.decisions) catch e {
+    fail Failure.bad_input(e.faults.map(fault => "{file.name}: {fault.message()}"))
   }
 }
 
@@ -133,6 +156,10 @@ fn save(folder: Path, files: [report.File]) {
 }
 
 fn complain(exit_code: u8, messages: [Text]) -> u8 {
-  for message in messages { Log.line("footprints: {system.unquoted_line(message)}") }
+  print_messages(messages)
   exit_code
+}
+
+fn print_messages(messages: [Text]) {
+  for message in messages { Log.line("footprints: {system.unquoted_line(message)}") }
 }

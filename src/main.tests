@@ -207,6 +207,160 @@ test "two runs at once don't mix their files" with scenarios {
   with_tool(() => check_concurrent("ana ben -o o", "ben ana -o o", busy: ["busy"]))
 }
 
+// Each building is the JSON of its id, then its left, bottom, right and top.
+fn layer_of_blocks(blocks: [(Str, Int, Int, Int, Int)]) -> Text {
+  features = blocks.map(((id, left, bottom, right, top)) => {
+    ring = [[left, bottom], [right, bottom], [right, top], [left, top], [left, bottom]]
+    geometry = json.object().text("type", "Polygon").put("coordinates", [ring])
+    json.object().text("type", "Feature").raw("id", id).object("geometry", geometry).finish()
+  })
+
+  json.object().text("type", "FeatureCollection").raw_list("features", features).finish()
+}
+
+fn write_town() {
+  write_file("a", layer_of_blocks([
+    (`"school"`, 0, 0, 20, 10),
+    (`"terrace"`, 30, 0, 54, 10),
+    (`"mill"`, 0, 20, 10, 30),
+    (`"chapel"`, 30, 20, 40, 30),
+  ]))
+  write_file("b", layer_of_blocks([
+    ("1", 1, 0, 21, 10),
+    ("2", 30, 0, 38, 10),
+    ("3", 38, 0, 46, 10),
+    ("4", 46, 0, 54, 10),
+    ("5", 5, 24, 15, 34),
+    ("6", 40, 20, 44, 26),
+  ]))
+}
+
+fn run_with_sheet(contents: Str) -> CommandResult {
+  write_file("sheet", contents)
+  run_command("a b --out o --decisions sheet")
+}
+
+fn six_files(folder: Str) -> List<Text> {
+  layers = ["merged.geojson", "replaced.geojson", "queued.geojson"]
+  (layers[..] + ["queue.csv", "overlaps.csv", "decisions.csv"]).map(name => {
+    read_file("{folder}/{name}") else panic("no such file")
+  })
+}
+
+// Runs again with the sheet that was written to o.
+fn expect_no_work_lost(earlier: CommandResult, arguments: Str = "a b") {
+  expect run_command("{arguments} --out again --decisions o/decisions.csv") == earlier
+  expect six_files("again") == six_files("o")
+}
+
+test "a sheet from a spreadsheet settles the whole queue" with scenarios {
+  with_tool(() => {
+    write_town()
+    ran = run_with_sheet(
+      "\u{feff}decision,note,building,x,y\r\nkeep,\"seen on foot, twice\",first/mill,0,20\r\n"
+        + " DROP ,,second/5,5,24\r\n,,,,\r\nSecond,,first/terrace,30,0\r\n,,second/2,30,0\r\n"
+        + ",,\"second/3\",,\r\n,,second/4,46,0\r\n,,first/school,0,0\r\n"
+    )
+    expect ran == CommandResult {
+      stdout: "10 buildings: 7 kept, 3 replaced, 0 queued\nnew buildings: 2\nduplicate pairs: 1\n"
+        + "drawn as several: 0\nconflicts: 0\nsettled by review: 2\nheld back: 0\n",
+    }
+
+    expect ids_in("o/replaced.geojson") == ["first/terrace", "second/1", "second/5"]
+    expect_no_work_lost(ran)
+  })
+}
+
+test "one group is held back, and another lacks a row" with scenarios {
+  with_tool(() => {
+    write_town()
+    ran = run_with_sheet(
+      "building,decision\nfirst/mill,keep\nsecond/5,keep\nfirst/terrace,first\nsecond/2,\nsecond/3,\n"
+    )
+    expect ran == CommandResult {
+      stdout: "10 buildings: 3 kept, 1 replaced, 6 queued\nnew buildings: 2\nduplicate pairs: 1\n"
+        + "drawn as several: 1\nconflicts: 1\nsettled by review: 0\nheld back: 1\n",
+      stderr: "footprints: held back: first/mill and second/5 overlap, but both are to be kept\n",
+    }
+
+    expect rows_in("o/decisions.csv") == [
+      "1,conflict,first/mill,0,20,keep",
+      "1,conflict,second/5,5,24,keep",
+      "2,split,first/terrace,30,0,keep",
+      "2,split,second/2,30,0,drop",
+      "2,split,second/3,38,0,drop",
+      "2,split,second/4,46,0,",
+    ]
+    expect_no_work_lost(ran)
+  })
+}
+
+test "a group may keep both volunteers' buildings, or none" with scenarios {
+  with_tool(() => {
+    write_file("a", layer_of_blocks([
+      (`"Plot 1, east"`, 0, 0, 10, 10),
+      (`"truck"`, 40, 0, 44, 2),
+      (`"barn"`, 60, 0, 70, 10),
+    ]))
+    write_file("b", layer_of_blocks([
+      (`"a"`, 0, 0, 13, 10),
+      (`"b"`, 10, 0, 20, 10),
+      (`"truck"`, 43, 1, 47, 3),
+      (`"barn"`, 66, 0, 76, 10),
+    ]))
+    ran = run_with_sheet(
+      "building,decision\n\"first/Plot 1, east\",first\nsecond/a,\nsecond/b,keep\n"
+        + "first/truck,drop\nsecond/truck,drop\nfirst/barn,\nsecond/barn,\n"
+    )
+    expect ran == CommandResult {
+      stdout: "7 buildings: 2 kept, 3 replaced, 2 queued\nnew buildings: 0\nduplicate pairs: 0\n"
+        + "drawn as several: 0\nconflicts: 1\nsettled by review: 2\nheld back: 0\n",
+    }
+
+    expect ids_in("o/merged.geojson") == ["first/Plot 1, east", "second/b"]
+    expect_no_work_lost(ran)
+  })
+}
+
+test "a faulty sheet is refused, and nothing is written" with scenarios {
+  with_tool(() => {
+    write_town()
+    expect run_with_sheet("building,decision\nfirst/mill,keep\nsecond/5,drop\nfirst/school,drop\n")
+      == refusal(1, [
+        "sheet: row 4 (first/school): the building isn't queued, so it can't have a decision",
+      ])
+    expect run_with_sheet(
+      "building,decision\nfirst/terrace,first\nsecond/2,\nsecond/3,second\nsecond/4,\n"
+    )
+      == refusal(1, [
+        "sheet: row 2 (first/terrace): the building's group has both first and second",
+        "sheet: row 4 (second/3): the building's group has both first and second",
+      ])
+    expect run_with_sheet("building\n")
+      == refusal(1, ["sheet: row 1: the heading decision is missing"])
+    expect read_file("o/merged.geojson") is none
+  })
+}
+
+test "a sheet is refused once a deleted feature has renumbered its building" with scenarios {
+  with_tool(() => {
+    write_file("a", layer_of_blocks([("null", 30, 0, 40, 10)]))
+    write_file("b", layer_of_blocks([("1", 5, 5, 15, 15), ("2", 35, 5, 45, 15)]))
+    expect run_with_sheet("rank,kind,building,x,y,decision\n1,conflict,first/#1,0,0,drop\n")
+      == refusal(1, [
+        "sheet: row 2 (first/#1): x and y don't fit the building, which starts at 30,0",
+      ])
+  })
+}
+
+test "a sheet that can't be read exits 2, even if a layer is faulty" with scenarios {
+  with_tool(() => {
+    write_file("cut", "[")
+    expect run_command("ana {each("ben", "cut")} -o o --decisions lost")
+      == refusal(2, [`"lost": no such file or folder`])
+  })
+}
+
 // A sketch's id, and its one property, are its position among both volunteers' sketches.
 fn layer_of(drawn: [Sketch], source: Source) -> Text {
   var features = List<Text>()

@@ -88,6 +88,17 @@ pub fn summary(buildings: [Building], review: Review, outcome: Settlement) -> Te
     """
 }
 
+pub fn review_summary(outcome: Settlement) -> Text {
+  "settled by review: {outcome.settled.size}\nheld back: {outcome.held_back.size}"
+}
+
+pub fn held_back_warnings(buildings: [Building], outcome: Settlement) -> List<Text> {
+  outcome.held_back.flatten().map(pair => {
+    (one, other) = (buildings[pair.one].name(), buildings[pair.other].name())
+    "held back: {one} and {other} overlap, but both are to be kept"
+  })
+}
+
 fn kept_features(buildings: [Building], outcome: Settlement) -> List<Feature> {
   claim result.map(each => each.building) == outcome.kept
   claim every each in result { each.shows(buildings) }
