@@ -4,7 +4,7 @@ import server/scenarios {
   CommandResult, check_all_or_nothing, check_concurrent, main_host, read_file, run_command,
   write_file,
 }
-import ./model { Outcome, Tenths }
+import ./model { Mark, Outcome, Reviewed, Tenths }
 import ./sketches { Sketch, Village }
 
 const ana: [u8] = embed "../example/ana.geojson"
@@ -394,11 +394,21 @@ fn rows_in(path: Str) -> List<Text> {
   (read_file(path) else panic("no such file")).lines()[1..].map(row => "{row}")
 }
 
-fn expect_files(drawn: [Sketch], expected: Outcome) {
-  expect features_in("o/merged.geojson") == expected.kept.map(at => expected_feature(drawn, at, ""))
-  expect features_in("o/replaced.geojson") == expected.replaced_by.map(((at, keeper)) => {
-    expected_feature(drawn, at, ",replaced_by:{name_of(drawn, keeper)}")
+fn expect_files(drawn: [Sketch], reviewed: Reviewed) {
+  expected = reviewed.outcome
+  expect features_in("o/merged.geojson") == expected.kept.map(at => {
+    is_by_review = reviewed.settled.any(entry => entry.members.has(at))
+    expected_feature(drawn, at, if is_by_review { ",decision:keep" } else { "" })
   })
+
+  duplicates = expected.replaced_by.map(((at, keeper)) => (at, name_of(drawn, keeper)))
+  dropped = reviewed.dropped.map(((at, keeper)) => {
+    (at, (keeper.map(each => name_of(drawn, each)) else "null") + ",decision:drop")
+  })
+
+  expect features_in("o/replaced.geojson")
+    == (duplicates + dropped).sorted()
+      .map(((at, labels)) => { expected_feature(drawn, at, ",replaced_by:{labels}") })
 
   var queued = List<Text>(), rows = List<Text>()
   for place, entry in expected.queue {
@@ -415,14 +425,27 @@ fn expect_files(drawn: [Sketch], expected: Outcome) {
   expect rows_in("o/overlaps.csv") == expected.pairs.map(pair => {
     "{name_of(drawn, pair.one)},{name_of(drawn, pair.other)},{pair.shared},{pair.score},{pair.is_match}"
   })
+
+  expect rows_in("o/decisions.csv") == expected_sheet(drawn, reviewed)
 }
 
-fn expected_summary(count: Int, expected: Outcome) -> Text {
+fn expected_sheet(drawn: [Sketch], reviewed: Reviewed) -> List<Text> {
+  var ranked: List<(Text, model.Entry)> = reviewed.settled.map(entry => ("", entry))
+  for place, entry in reviewed.outcome.queue { ranked.insert(place, ("{place + 1}", entry)) }
+  ranked.flat_map(((rank, entry)) => entry.members.map(at => {
+    corner = drawn[at].polygons()[0].shell[0]
+    "{rank},{entry.kind},{name_of(drawn, at)},{corner.x},{corner.y},{reviewed.words[at]}"
+  }))
+}
+
+fn expected_summary(count: Int, reviewed: Reviewed) -> Text {
+  expected = reviewed.outcome
+  replaced = expected.replaced_by.size + reviewed.dropped.size
   queued = expected.queue.sum(entry => entry.members.size)
   lone =
     expected.kept.count(at => not expected.pairs.any(pair => pair.one == at or pair.other == at))
   """
-    {count.with_noun("building")}: {expected.kept.size} kept, {expected.replaced_by.size} replaced, {queued} queued
+    {count.with_noun("building")}: {expected.kept.size} kept, {replaced} replaced, {queued} queued
     new buildings: {lone}
     duplicate pairs: {expected.replaced_by.size}
     drawn as several: {expected.queue.count(entry => entry.kind == "split")}
@@ -437,12 +460,104 @@ test "a run writes and prints all that the model expects" (
   keep: Source,
 ) with scenarios {
   drawn = village.sketches()
-  expected = sketches.street_of(drawn).expected_outcome(tenths, keep)
+  street = sketches.street_of(drawn)
+  no_marks = List.filled(drawn.size, Mark.no_row)
+  expected = street.expected_review(street.expected_outcome(tenths, keep), no_marks)
   with_tool(() => {
     write_file("one", layer_of(drawn, :first))
     write_file("two", layer_of(drawn, :second))
     expect run_command("one two -o o -t {tenths}/10 --keep {keep.name}")
       == CommandResult { stdout: expected_summary(drawn.size, expected) }
     expect_files(drawn, expected)
+  })
+}
+
+// A village has at most nine buildings. Any nine marks would seldom be a sheet without faults, so a
+// careful reviewer leaves unqueued buildings blank, and chooses just one volunteer in each group.
+data Reviewer { marks: [Mark; 9], is_careful: Bool, is_bottom_up: Bool }
+
+fn Reviewer.marks_for(self, count: Size, compared: Outcome) -> List<Mark> {
+  List.filled_by(count, at => {
+    if not @is_careful { return @marks[at] }
+    entry = compared.queue.first_where(each => each.members.has(at)) else return :blank
+    if @marks[at] is not :first | :second { return @marks[at] }
+    entry.members.map(each => @marks[each]).first_where(mark => mark is :first | :second)
+      else panic("this is one")
+  })
+}
+
+fn expect_review_as_in_model(drawn: [Sketch], reviewer: Reviewer, tenths: Tenths, keep: Source) {
+  street = sketches.street_of(drawn)
+  compared = street.expected_outcome(tenths, keep)
+  marks = reviewer.marks_for(drawn.size, compared)
+  var listed = street.everyone().filter(at => marks[at] is not :no_row)
+  if reviewer.is_bottom_up { listed.reverse() }
+
+  rows = listed.map(at => "{name_of(drawn, at)},{marks[at].name.replace("blank", "")}\n")
+  write_file("sheet", "building,decision\n" + rows.join(""))
+  write_file("one", layer_of(drawn, :first))
+  write_file("two", layer_of(drawn, :second))
+  arguments = "one two -t {tenths}/10 --keep {keep.name}"
+  ran = run_command("{arguments} -o o --decisions sheet")
+
+  faulty = street.faulty_rows(compared, marks)
+  if not faulty.is_empty() {
+    expect ran.exit_code == 1 and ran.stdout == "" and read_file("o/merged.geojson") is none
+    expect ran.stderr.lines().map(line => "{line.cut(')').0}") == listed.filter_map(at => {
+      if not faulty.has(at) { return none }
+      "footprints: sheet: row {(try listed.find(at)) + 2} ({name_of(drawn, at)}"
+    })
+
+    return
+  }
+
+  expected = street.expected_review(compared, marks)
+  warnings = expected.clashes.map(((one, other)) => {
+    "footprints: held back: {name_of(drawn, one)} and {name_of(drawn, other)} overlap, "
+      + "but both are to be kept\n"
+  })
+
+  expect ran == CommandResult {
+    stdout: expected_summary(drawn.size, expected)
+      + "settled by review: {expected.settled.size}\nheld back: {expected.held_back}\n",
+    stderr: warnings.join(""),
+  }
+
+  expect_files(drawn, expected)
+  expect_no_work_lost(ran, arguments)
+}
+
+test "a run with any sheet does all that the model expects, and loses no work" (
+  village: Village,
+  reviewer: Reviewer,
+  tenths: Tenths,
+  keep: Source,
+) with scenarios {
+  with_tool(() => expect_review_as_in_model(village.sketches(), reviewer, tenths, keep))
+}
+
+// Each house overlaps the next by one lot, so the middle one has a tie between its neighbors.
+test "every way to mark three houses in a row does what the model expects" with scenarios {
+  row = [(Source.first, 0), (:first, 2), (:second, 1)].map(((source, column)) => {
+    sketches.plain(source, column, lots: 2)
+  })
+
+  var marks = [Mark.no_row; 9]
+  for at in 0..row.size { marks[at] = each(Mark.all) }
+  reviewer = Reviewer { marks, is_careful: false, is_bottom_up: false }
+  with_tool(() => expect_review_as_in_model(row, reviewer, 6, :first))
+}
+
+test "no work is lost, whatever a building's id" (id: Text) with scenarios {
+  with_tool(() => {
+    write_file("a", layer_of_blocks([(json.encode(id), -5, -1, 5, 9)]))
+    write_file("b", layer_of_blocks([(json.encode(" \"{id},\r\n "), 0, 0, 10, 10)]))
+    expect run_command("a b -o blank").exit_code == 0
+    expect run_command("a b -o same --decisions blank/decisions.csv").exit_code == 0
+    expect six_files("same") == six_files("blank")
+
+    ran = run_with_sheet(six_files("blank")[5].trim_suffix("\n") + "first")
+    expect ids_in("o/merged.geojson") == ["first/{id}"]
+    expect_no_work_lost(ran)
   })
 }

@@ -142,3 +142,68 @@ pub fn Street.cover(edit self, under: [Int], area: Fraction) {
     @tiles.push(Tile { area, under })
   }
 }
+
+// What a building's row in the sheet says, if it has one.
+pub type Mark = no_row | blank | keep | drop | first | second
+
+// `outcome` is where the buildings end up. `dropped` is those that the reviewer replaced, each with
+// what took its place, and `clashes` is the pairs that hold groups back.
+pub data Reviewed {
+  outcome: Outcome,
+  words: List<Text>,
+  dropped: List<(Int, Int?)> = [],
+  settled: List<Entry> = [],
+  held_back: Int = 0,
+  clashes: List<(Int, Int)> = [],
+}
+
+// Returns the buildings whose rows are faulty. There's a mark for each building.
+pub fn Street.faulty_rows(self, compared: Outcome, marks: [Mark]) -> List<Int> {
+  @everyone().filter(at => {
+    if marks[at] is :no_row | :blank { return false }
+    entry = compared.queue.first_where(each => each.members.has(at)) else return true
+    said = entry.members.map(member => marks[member])
+    marks[at] is :first | :second and said.has(:first) and said.has(:second)
+  })
+}
+
+pub fn Street.expected_review(self, compared: Outcome, marks: [Mark]) -> Reviewed {
+  words = @everyone().map(at => @word_for(at, marks))
+  var after = Reviewed { outcome: Outcome { ..compared, queue: [] }, words }
+  for entry in compared.queue {
+    kept = entry.members.filter(at => words[at] == "keep")
+    clashes = compared.pairs.filter(pair => kept.has(pair.one) and kept.has(pair.other))
+    if entry.members.any(at => words[at] == "") {
+      after.outcome.queue.push(entry)
+    } else if not clashes.is_empty() {
+      after.outcome.queue.push(entry)
+      after.held_back += 1
+      after.clashes.append(clashes.map(pair => (pair.one, pair.other)))
+    } else {
+      after.settled.push(entry)
+      after.outcome.kept.extend(kept)
+      for at in entry.members {
+        if not kept.has(at) { after.dropped.push((at, @closest_to(at, kept))) }
+      }
+    }
+  }
+
+  after.outcome.kept.sort()
+  after
+}
+
+// What the new sheet says of a building.
+fn Street.word_for(self, at: Int, marks: [Mark]) -> Text {
+  if marks[at] is :no_row { return "" }
+  if marks[at] is :keep | :drop { return marks[at].name }
+
+  chooser = @group_of(at).first_where(each => marks[each] is :first | :second) else return ""
+  if marks[chooser].name == @sources[at].name { "keep" } else { "drop" }
+}
+
+fn Street.closest_to(self, at: Int, kept: [Int]) -> Int? {
+  kept.first_where(one => {
+    shared = @in_both([at], [one])
+    shared.is_positive() and not kept.any(other => shared.is_less_than(@in_both([at], [other])))
+  })
+}

@@ -30,6 +30,11 @@ pub data Sketch {
   is_clockwise: Bool,
 }
 
+pub fn plain(source: Source, column: Column, lots: Lots) -> Sketch {
+  shakes = [Shake { x: 0, y: 0 }; 4]
+  Sketch { source, column, row: 0, lots, form: :plain, shakes, is_clockwise: false }
+}
+
 // What the other volunteer drew over a sketch.
 type Tracing = unseen | retraced([Shake; 4]) | by_lot([Shake; 4])
 data Site { sketch: Sketch, tracing: Tracing }
