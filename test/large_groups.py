@@ -2,6 +2,7 @@
 """Runs the built program on maps that are all one queued group, and checks its time and its area.
 
 The time is compared with that of as many plain duplicates, so the machine's speed doesn't count.
+One such group is also held back, settled, and refused, by a sheet with a row for each building.
 The number of buildings can be given as an argument.
 """
 import csv
@@ -51,15 +52,17 @@ MAPS = {
 }
 
 
-def run(name, first, second):
-    """Returns the seconds of processor time that the program took."""
+def run(name, first, second, options=(), exit_code=0):
+    """Returns the seconds of processor time that the program took. Its messages go to a file."""
     for path, rings in (("first", first), ("second", second)):
         features = [{"type": "Feature", "geometry": {"type": "Polygon", "coordinates": [r + r[:1]]}} for r in rings]
         with open(path, "w") as file:
             file.write(json.dumps({"type": "FeatureCollection", "features": features}))
 
     before = resource.getrusage(resource.RUSAGE_CHILDREN).ru_utime
-    subprocess.run([os.environ["PROGRAM"], "first", "second", "--out", name], check=True, stdout=subprocess.DEVNULL)
+    command = [os.environ["PROGRAM"], "first", "second", "--out", name, *options]
+    ran = subprocess.run(command, stdout=subprocess.DEVNULL, stderr=open("messages", "w"))
+    assert ran.returncode == exit_code, open("messages").read(1000)
     return resource.getrusage(resource.RUSAGE_CHILDREN).ru_utime - before
 
 
@@ -91,6 +94,23 @@ slowdowns = {}
 for name, (kind, first, second) in MAPS.items():
     slowdowns[name] = round(run(name, first, second) / usual)
     check_group(name, kind, first, second)
+
+# No walls cross in this group, so it's quick to compare, and a slow sheet would stand out.
+ENCLOSED = ([trace(-100, -100, BUILDINGS * 1100 + 200, 1200)], row(BUILDINGS, 1100))
+
+# Each sheet's decision for every house, and how many messages it should get.
+SHEETS = {"held_back": ("keep", BUILDINGS), "settled": ("drop", 0), "refused": ("maybe", BUILDINGS)}
+for name, (decision, messages) in SHEETS.items():
+    with open("sheet", "w") as file:
+        file.write("building,decision\nfirst/#1,keep\n")
+        file.writelines(f"second/#{number + 1},{decision}\n" for number in range(BUILDINGS))
+    seconds = run(name, *ENCLOSED, ["--decisions", "sheet"], exit_code=int(name == "refused"))
+    slowdowns[name] = round(seconds / usual)
+    assert len(open("messages").readlines()) == messages, name
+
+check_group("held_back", "split", *ENCLOSED)
+assert open("settled/replaced.geojson").read().count('"review_replaced_by":"first/#1"') == BUILDINGS
+assert not os.path.exists("refused")
 
 print(f"times as long as duplicates: {slowdowns}")
 assert max(slowdowns.values()) <= MAX_SLOWDOWN

@@ -1,10 +1,12 @@
 #!/usr/bin/env python3
 """Runs the built program on a large town of slanted buildings, and checks what it writes.
 
-Shared areas are checked by another method, clipping, on a sample of the plots.
+Shared areas are checked by another method, clipping, on a sample of the plots. Then its whole queue
+is decided, as in a spreadsheet.
 The number of plots can be given as an argument.
 """
 import csv
+import filecmp
 import itertools
 import json
 import os
@@ -82,15 +84,21 @@ for source in ("first", "second"):
     with open(source, "w") as file:
         file.write(json.dumps({"type": "FeatureCollection", "features": features}))
 
-subprocess.run([os.environ["PROGRAM"], "first", "second", "--out", "result"], check=True)
 
-found = {}
-for layer in ("merged", "replaced", "queued"):
-    for feature in json.load(open(f"result/{layer}.geojson"))["features"]:
-        name, labels = feature["id"], feature["properties"]
-        assert name not in found, f"{name} appears twice"
-        assert list(map(tuple, feature["geometry"]["coordinates"][0][:-1])) == rings[name], name
-        found[name] = (layer, labels.get("review_kind") or labels.get("review_replaced_by"))
+def run(folder, *options):
+    """Returns the layer that each building ended up in, with its kind or its successor."""
+    subprocess.run([os.environ["PROGRAM"], "first", "second", "--out", folder, *options], check=True)
+    found = {}
+    for layer in ("merged", "replaced", "queued"):
+        for feature in json.load(open(f"{folder}/{layer}.geojson"))["features"]:
+            name, labels = feature["id"], feature["properties"]
+            assert name not in found, f"{name} appears twice"
+            assert list(map(tuple, feature["geometry"]["coordinates"][0][:-1])) == rings[name], name
+            found[name] = (layer, labels.get("review_kind") or labels.get("review_replaced_by"))
+    return found
+
+
+found = run("result")
 assert found == expected
 
 shared = {(row["one"], row["other"]): row["shared_area"] for row in csv.DictReader(open("result/overlaps.csv"))}
@@ -106,3 +114,24 @@ for names in rng.sample(plots, min(2000, PLOTS)):
         assert shared.get((one, other)) == (str(exact) if exact else None), (one, other)
         ground -= 2 * exact
     assert disputed.get(names[0], ground) == ground, names
+
+# The reviewer prefers the first volunteer throughout, and leaves the sheet in another order.
+rows = list(csv.DictReader(open("result/decisions.csv")))
+assert [row["building"] for row in rows] == list(disputed)
+for row in rows:
+    name = row["building"]
+    assert (int(row["x"]), int(row["y"])) == rings[name][0], name
+    source, plot = name.split("-")[0].split("/")
+    row["decision"] = "First" if source == "first" else ""
+    expected[name] = ("merged", None) if source == "first" else ("replaced", f"first/{plot}-0")
+
+rng.shuffle(rows)
+with open("sheet", "w", encoding="utf-8-sig", newline="") as file:
+    writer = csv.DictWriter(file, rows[0].keys(), quoting=csv.QUOTE_ALL)
+    writer.writeheader()
+    writer.writerows(rows)
+
+assert run("settled", "--decisions", "sheet") == expected
+run("again", "--decisions", "settled/decisions.csv")
+files = os.listdir("settled")
+assert len(files) == 6 and filecmp.cmpfiles("settled", "again", files, shallow=False)[0] == files
