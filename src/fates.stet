@@ -87,6 +87,7 @@ pub fn decide(
 
   claim keeps_no_overlap(pairs, result.fates)
   claim are_the_groups(pairs, result.groups)
+  claim every pair in pairs { result.groups[pair.one] == result.groups[pair.other] }
   claim every building, fate in result.fates {
     if every pair in pairs { not pair.involves(building) } { fate is :kept }
   }

@@ -6,6 +6,7 @@ import io
 import system
 import ./crs { is_same_grid }
 import ./layer { Building, Layer, Source }
+import ./overlaps { share_ground }
 import ./report
 import ./review { Review }
 import ./settlement { Verdict }
@@ -81,6 +82,17 @@ fn run(options: Options) {
         identical(given, compared)
           and report.are_files_of(files, buildings, outcome)
           and every building in 0..buildings.size { report.times_written(files, building) == 1 }
+      }
+    }
+  }
+
+  // Whatever the sheet says, no ground is in the merged layer twice.
+  claim before report.files(buildings, _, outcome, _) {
+    every one in outcome.kept {
+      every other in outcome.kept {
+        if one < other < buildings.size {
+          not share_ground(buildings[one].outline, buildings[other].outline)
+        }
       }
     }
   }

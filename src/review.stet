@@ -36,6 +36,19 @@ pub spec fn is_whole_group(groups: [Size], members: [Size]) -> Bool {
     and every building, group in groups { members.has(building) == (group == groups[members[0]]) }
 }
 
+// What settling the queue relies on, for a comparison of `count` buildings.
+pub spec fn Review.is_consistent(self, count: Int) -> Bool {
+  overlaps.are_among(@pairs, count)
+    and (every building in 0..count { @appearances(building) == 1 })
+    and (every pair in @pairs { not @kept.has(pair.one) or not @kept.has(pair.other) })
+    and every dispute in @queue { stands_apart(@pairs, dispute.members) }
+}
+
+// No overlap joins a member to a building that isn't one.
+pub spec fn stands_apart(pairs: [Overlap], members: [Size]) -> Bool {
+  every pair in pairs { members.has(pair.one) == members.has(pair.other) }
+}
+
 pub spec fn is_most_disputed_first(queue: [Dispute]) -> Bool {
   every at in 1..queue.size { not queue[at - 1].disputed.is_below(queue[at].disputed) }
 }
@@ -96,6 +109,8 @@ pub fn compare(buildings: [Building], threshold: Threshold, keep: Source) -> Rev
     pair = result.pairs[each.pair]
     share_ground(buildings[pair.one].outline, buildings[pair.other].outline)
   }
+
+  claim result.is_consistent(buildings.size)
 
   // The queue is in order, provided that there's memory enough to compare any two of its areas.
   claim if every a in result.queue {

@@ -1,6 +1,6 @@
 // Applies a reviewer's verdicts to the queue. A group leaves it whole, or not at all.
 import ./disputes { Dispute }
-import ./overlaps { Overlap }
+import ./overlaps { Overlap, are_pairs_of }
 import ./review { Review, times_queued }
 
 // What the reviewer decided for one queued building.
@@ -27,10 +27,148 @@ pub spec fn Settlement.appearances(self, building: Int) -> Int {
     + times_queued(@queue, building)
 }
 
+spec fn is_decided(verdicts: [Verdict?], members: [Size]) -> Bool {
+  every member in members { verdicts.get(member) is some(some(_)) }
+}
+
+spec fn is_to_be_kept(verdicts: [Verdict?], building: Int) -> Bool {
+  verdicts.get(building) is some(some(:keep))
+}
+
+spec fn is_clash(verdicts: [Verdict?], pair: Overlap) -> Bool {
+  is_to_be_kept(verdicts, pair.one) and is_to_be_kept(verdicts, pair.other)
+}
+
+// All of the group is decided, and no two of its buildings that are to be kept overlap.
+spec fn can_settle(pairs: [Overlap], verdicts: [Verdict?], members: [Size]) -> Bool {
+  is_decided(verdicts, members) and every pair in pairs {
+    if members.has(pair.one) { not is_clash(verdicts, pair) }
+  }
+}
+
+spec fn is_member(groups: [Dispute], building: Size) -> Bool {
+  any group in groups { group.members.has(building) }
+}
+
+// No building that's to be kept shares more area with the dropped one than its successor does, or
+// as much while coming earlier. If it has no successor, none shares any.
+spec fn names_successor(pairs: [Overlap], verdicts: [Verdict?], removal: Removal) -> Bool {
+  opaque
+  dropped = removal.building
+  successor = removal.successor
+    else return every pair in pairs { not is_candidate(verdicts, pair, dropped) }
+  any best in pairs {
+    is_candidate(verdicts, best, dropped)
+      and best.partner_of(dropped) == successor
+      and every pair in pairs {
+        if is_candidate(verdicts, pair, dropped) { not outranks(pair, best, dropped) }
+      }
+  }
+}
+
+spec fn is_candidate(verdicts: [Verdict?], pair: Overlap, dropped: Int) -> Bool {
+  pair.involves(dropped) and is_to_be_kept(verdicts, pair.partner_of(dropped))
+}
+
+spec fn outranks(pair: Overlap, rival: Overlap, dropped: Int) -> Bool {
+  rival.shared.is_below(pair.shared)
+    or (not pair.shared.is_below(rival.shared)
+      and pair.partner_of(dropped) < rival.partner_of(dropped))
+}
+
 pub fn settle(review: Review, verdicts: [Verdict?]) -> Settlement {
+  proved require review.is_consistent(verdicts.size)
+  claim result.verdicts == verdicts
+
+  // Whatever the verdicts, every building appears once, and no overlapping pair is merged.
+  claim every building in 0..verdicts.size { result.appearances(building) == 1 }
+  claim every pair in review.pairs {
+    not result.kept.has(pair.one) or not result.kept.has(pair.other)
+  }
+
+  // A group leaves the queue just when it can be settled, and both lists keep their order.
+  claim result.settled
+    == review.queue.filter(dispute => can_settle(review.pairs, verdicts, dispute.members))
+  claim result.queue
+    == review.queue.filter(dispute => not can_settle(review.pairs, verdicts, dispute.members))
+  claim result.held_back.size
+    == result.queue.count(dispute => is_decided(verdicts, dispute.members))
+
+  // A settled group's buildings end up as decided, and no other building changes its layer.
+  claim every building in 0..verdicts.size {
+    result.kept.has(building)
+      == (review.kept.has(building)
+        or (is_member(result.settled, building) and verdicts[building] == :keep))
+  }
+
+  claim every building in 0..verdicts.size {
+    if is_member(result.settled, building) and verdicts[building] == :drop {
+      any each in result.replaced { each.building == building }
+    }
+  }
+
+  claim every each in result.replaced { is_explained(review, verdicts, result.settled, each) }
+
   pairs_of = overlaps.list_pairs_by_building(verdicts.size, review.pairs)
+  (queue, settled, held_back) = divide_queue(review, pairs_of, verdicts)
+  kept = list_kept(review, verdicts, settled)
+  prove every building in 0..verdicts.size {
+    kept.has(building)
+      == (review.kept.has(building)
+        or (is_member(settled, building) and verdicts[building] == :keep))
+  } by {
+    members_are_counted(settled, building)
+  }
+
+  prove every pair in review.pairs { not kept.has(pair.one) or not kept.has(pair.other) } by {
+    one_of_a_pair_is_left_out(review, verdicts, settled, pair)
+  }
+
+  replaced = list_replaced(review, pairs_of, verdicts, settled)
+  Settlement { verdicts, kept, replaced, queue, settled, held_back }
+}
+
+// The building gives way to its automatic match, or else it was dropped from a settled group.
+spec fn is_explained(
+  review: Review,
+  verdicts: [Verdict?],
+  settled: [Dispute],
+  removal: Removal,
+) -> Bool {
+  (any each in review.replaced {
+    each.building == removal.building
+      and review.pairs.get(each.pair) is some(pair)
+      and removal.successor == pair.partner_of(each.building)
+  })
+    or (is_member(settled, removal.building)
+      and verdicts.get(removal.building) is some(some(:drop))
+      and names_successor(review.pairs, verdicts, removal))
+}
+
+// Returns the groups that stay queued, those that are settled, and the clashes of those held back.
+fn divide_queue(
+  review: Review,
+  pairs_of: [List<Size>],
+  verdicts: [Verdict?],
+) -> (List<Dispute>, List<Dispute>, List<List<Overlap>>) {
+  proved require every building, own in pairs_of { are_pairs_of(building, review.pairs, own) }
+  claim result.0
+    == review.queue.filter(dispute => not can_settle(review.pairs, verdicts, dispute.members))
+  claim result.1
+    == review.queue.filter(dispute => can_settle(review.pairs, verdicts, dispute.members))
+  claim result.2.size == result.0.count(dispute => is_decided(verdicts, dispute.members))
+  claim every building: Int {
+    times_queued(result.0, building) + times_queued(result.1, building)
+      == times_queued(review.queue, building)
+  }
+
   var queue = List<Dispute>(), settled = List<Dispute>(), held_back = List<List<Overlap>>()
-  for dispute in review.queue {
+  for done, dispute in review.queue {
+    invariant settled
+      == review.queue[..done].filter(each => can_settle(review.pairs, verdicts, each.members))
+    invariant queue
+      == review.queue[..done].filter(each => not can_settle(review.pairs, verdicts, each.members))
+
     if dispute.members.any(at => verdicts[at] is none) {
       queue.push(dispute)
       continue
@@ -45,25 +183,7 @@ pub fn settle(review: Review, verdicts: [Verdict?]) -> Settlement {
     }
   }
 
-  leaving = settled.flat_map(dispute => dispute.members)
-  dropped = leaving.filter(at => verdicts[at] == :drop).map(building => {
-    successor = find_successor(review.pairs, pairs_of[building], verdicts, building)
-    Removal { building, successor }
-  })
-
-  duplicates = review.replaced.map(each => {
-    successor = review.pairs[each.pair].partner_of(each.building)
-    Removal { building: each.building, successor }
-  })
-
-  Settlement {
-    verdicts,
-    kept: (review.kept + leaving.filter(at => verdicts[at] == :keep)).sorted(),
-    replaced: (duplicates + dropped).sorted_by(each => each.building),
-    queue,
-    settled,
-    held_back,
-  }
+  (queue, settled, held_back)
 }
 
 // Returns the group's overlaps in which both buildings are to be kept.
@@ -73,6 +193,15 @@ fn list_clashes(
   verdicts: [Verdict?],
   members: [Size],
 ) -> List<Overlap> {
+  proved require every building, own in pairs_of { are_pairs_of(building, pairs, own) }
+  claim every pair in result {
+    pairs.has(pair) and members.has(pair.one) and is_clash(verdicts, pair)
+  }
+
+  claim every pair in pairs {
+    if members.has(pair.one) and is_clash(verdicts, pair) { result.has(pair) }
+  }
+
   var clashes = List<Overlap>()
   for member in members {
     for at in pairs_of[member] {
@@ -86,11 +215,80 @@ fn list_clashes(
   clashes
 }
 
+fn list_kept(review: Review, verdicts: [Verdict?], settled: [Dispute]) -> List<Size> {
+  claim every building, verdict in verdicts {
+    result.count(each => each == building)
+      == review.kept.count(each => each == building)
+        + if verdict == :keep { times_queued(settled, building) } else { 0 }
+  }
+
+  (review.kept + members_with(:keep, verdicts, settled)).sorted()
+}
+
+fn list_replaced(
+  review: Review,
+  pairs_of: [List<Size>],
+  verdicts: [Verdict?],
+  settled: [Dispute],
+) -> List<Removal> {
+  proved require every building, own in pairs_of { are_pairs_of(building, review.pairs, own) }
+  claim every building, verdict in verdicts {
+    result.count(each => each.building == building)
+      == review.replaced.count(each => each.building == building)
+        + if verdict == :drop { times_queued(settled, building) } else { 0 }
+  }
+
+  claim every each in result { is_explained(review, verdicts, settled, each) }
+
+  duplicates = review.replaced.map(each => {
+    successor = review.pairs[each.pair].partner_of(each.building)
+    Removal { building: each.building, successor }
+  })
+
+  dropped = members_with(:drop, verdicts, settled).map(building => {
+    successor = find_successor(review.pairs, pairs_of[building], verdicts, building)
+    Removal { building, successor }
+  })
+
+  (duplicates + dropped).sorted_by(each => each.building)
+}
+
+fn members_with(wanted: Verdict, verdicts: [Verdict?], groups: [Dispute]) -> List<Size> {
+  claim every building, verdict in verdicts {
+    result.count(each => each == building)
+      == if verdict == wanted { times_queued(groups, building) } else { 0 }
+  }
+
+  claim every at in result {
+    is_member(groups, at) and at < verdicts.size and verdicts[at] == wanted
+  }
+
+  var found = List<Size>()
+  for group in groups {
+    found.append(group.members.filter(at => verdicts[at] == wanted))
+  }
+
+  found
+}
+
 // Returns the kept building that shares the most area with this one, or the earliest if it's a tie.
 // `own` is the positions of the building's pairs.
 fn find_successor(pairs: [Overlap], own: [Size], verdicts: [Verdict?], building: Size) -> Size? {
+  proved require are_pairs_of(building, pairs, own)
+  claim names_successor(pairs, verdicts, Removal { building, successor: result })
+
   var best: Size? = none
-  for at in own {
+  for done, at in own {
+    invariant if best is some(found) {
+      found < pairs.size and is_candidate(verdicts, pairs[found], building)
+    }
+
+    invariant every seen in own[..done] {
+      if is_candidate(verdicts, pairs[seen], building) {
+        best is some(found) and not outranks(pairs[seen], pairs[found], building)
+      }
+    }
+
     if verdicts[pairs[at].partner_of(building)] != :keep { continue }
     if best is some(earlier) and not is_closer(pairs[at], pairs[earlier], building) { continue }
     best = at
@@ -100,9 +298,38 @@ fn find_successor(pairs: [Overlap], own: [Size], verdicts: [Verdict?], building:
 }
 
 fn is_closer(pair: Overlap, rival: Overlap, building: Size) -> Bool {
+  claim result == outranks(pair, rival, building)
+
   if pair.shared.equals(rival.shared) {
     pair.partner_of(building) < rival.partner_of(building)
   } else {
     rival.shared.is_less_than(pair.shared)
   }
+}
+
+proof fn members_are_counted(groups: [Dispute], building: Size) {
+  claim times_queued(groups, building) >= 0
+  claim is_member(groups, building) == (times_queued(groups, building) > 0)
+}
+
+// If either building is in a settled group then both are, so neither was kept by the comparison.
+proof fn one_of_a_pair_is_left_out(
+  review: Review,
+  verdicts: [Verdict?],
+  settled: [Dispute],
+  pair: Overlap,
+) {
+  require review.is_consistent(verdicts.size), review.pairs.has(pair)
+  require every group in settled {
+    review.queue.has(group) and can_settle(review.pairs, verdicts, group.members)
+  }
+
+  claim if is_member(settled, pair.one) or is_member(settled, pair.other) {
+    not review.kept.has(pair.one)
+      and not review.kept.has(pair.other)
+      and not is_clash(verdicts, pair)
+  }
+
+  members_are_counted(review.queue, pair.one)
+  members_are_counted(review.queue, pair.other)
 }
