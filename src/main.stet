@@ -75,6 +75,21 @@ fn run(options: Options) {
       }
   }
 
+  // The verdicts are those of the user's sheet, if there is one.
+  claim before read_verdicts(filled, _, _) {
+    if options.decisions is some(named) {
+      any load_sheet(file) returned loaded { file.path() == named.path() and filled == loaded }
+    } else {
+      filled is none
+    }
+  }
+
+  claim before settlement.settle(compared, given) {
+    any read_verdicts(_, _, checked) returned found {
+      identical(checked, compared) and found == given
+    }
+  }
+
   // What's saved is that comparison as it was settled, and has each of those buildings once.
   claim before save(_, files) {
     any review.compare(buildings, _, _) returned compared {
@@ -137,12 +152,26 @@ fn load(path: Path, name: Str, source: Source, edit problems: List<Text>) -> Lay
 }
 
 fn load_sheet(file: cli.File) -> SheetFile {
+  claim if succeeds {
+    any io.read(from, _) returned contents { from == file.path() and result.contents == contents }
+  }
+
   contents = io.read(file.path()) catch e { fail Failure.read_failed("{e}") }
   SheetFile { name: file.text(), contents }
 }
 
 // With no sheet, nothing is decided.
 fn read_verdicts(filled: SheetFile?, buildings: [Building], compared: Review) -> List<Verdict?> {
+  claim if succeeds { result.size == buildings.size }
+  claim if succeeds and filled is none {
+    every verdict in result { verdict is none }
+  }
+
+  claim if succeeds and filled is some(file) {
+    sheet.parse(file.contents) returns rows
+      and verdicts.are_given_by(rows, buildings, compared.decisions, result)
+  }
+
   file = filled else return List<Verdict?>.filled(buildings.size, none)
   verdicts.from_sheet(sheet.parse(file.contents), buildings, compared.decisions) catch e {
     fail Failure.bad_input(e.faults.map(fault => "{file.name}: {fault.message()}"))

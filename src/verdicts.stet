@@ -23,8 +23,70 @@ data Entry { row: Row, building: Size?, decision: Decision? }
 // The volunteers that rows have chosen for each queued group.
 type Sides = Set<(Size, Source)>
 
+// `verdicts` is just what the sheet says, and no row of it is broken.
+pub spec fn are_given_by(
+  filled: Sheet,
+  buildings: [Building],
+  sorting: Decisions,
+  verdicts: [Verdict?],
+) -> Bool {
+  opaque
+  filled.faults.is_empty()
+    and list_entries(filled.rows, buildings) returns _
+    and follows(list_entries(filled.rows, buildings), buildings, sorting, verdicts)
+}
+
+// Each row is obeyed, and a building with no row is undecided.
+spec fn follows(
+  entries: [Entry],
+  buildings: [Building],
+  sorting: Decisions,
+  verdicts: [Verdict?],
+) -> Bool {
+  (every entry in entries { is_obeyed(entry, entries, buildings, sorting, verdicts) })
+    and every at, verdict in verdicts {
+      if verdict is not none {
+        any entry in entries { entry.building == at }
+      }
+    }
+}
+
+// A row that doesn't say keep or drop follows the volunteer chosen for its group, if there's one.
+spec fn is_obeyed(
+  entry: Entry,
+  entries: [Entry],
+  buildings: [Building],
+  sorting: Decisions,
+  verdicts: [Verdict?],
+) -> Bool {
+  (some(at), some(decision)) = (entry.building, entry.decision) else return false
+  if at >= min(buildings.size, min(verdicts.size, sorting.groups.size)) { return false }
+  if decision is :own(verdict) { return verdicts[at] == verdict }
+
+  group = sorting.groups[at]
+  if is_chosen(entries, sorting, group, :first) {
+    verdicts[at] == if buildings[at].source is :first { Verdict.keep } else { Verdict.drop }
+  } else if is_chosen(entries, sorting, group, :second) {
+    verdicts[at] == if buildings[at].source is :second { Verdict.keep } else { Verdict.drop }
+  } else {
+    verdicts[at] is none
+  }
+}
+
+spec fn is_chosen(entries: [Entry], sorting: Decisions, group: Size, source: Source) -> Bool {
+  any entry in entries {
+    entry.decision == :side(source)
+      and entry.building is some(at)
+      and sorting.groups.get(at) == group
+      and sorting.fates.get(at) == :queued
+  }
+}
+
 // Returns an item for each building. Fails with every fault in the sheet, if it has any.
 pub fn from_sheet(filled: Sheet, buildings: [Building], sorting: Decisions) -> List<Verdict?> {
+  claim if succeeds { result.size == buildings.size }
+  claim if succeeds { are_given_by(filled, buildings, sorting, result) }
+
   entries = list_entries(filled.rows, buildings)
   sides = list_sides(entries, sorting)
   faults = filled.faults + list_faults(entries, buildings, sorting, sides)
@@ -42,8 +104,20 @@ pub fn from_sheet(filled: Sheet, buildings: [Building], sorting: Decisions) -> L
 }
 
 fn list_entries(rows: [Row], buildings: [Building]) -> List<Entry> {
+  claim result.size == rows.size
+  claim every number, entry in result {
+    entry.decision == parse_decision(rows[number].decision.lower_ascii())
+      and if entry.building is some(at) { buildings[at].name() == rows[number].building }
+  }
+
   var positions = Map<Text, Size>()
-  for at, building in buildings { positions[building.name()] = at }
+  for at, building in buildings {
+    invariant every name, earlier in positions {
+      earlier < at and buildings[earlier].name() == name
+    }
+
+    positions[building.name()] = at
+  }
 
   rows.map(row => {
     decision = parse_decision(row.decision.lower_ascii())
@@ -52,6 +126,12 @@ fn list_entries(rows: [Row], buildings: [Building]) -> List<Entry> {
 }
 
 fn list_sides(entries: [Entry], sorting: Decisions) -> Sides {
+  claim every group: Size {
+    every source: Source {
+      result.has((group, source)) == is_chosen(entries, sorting, group, source)
+    }
+  }
+
   var sides = Sides()
   for entry in entries {
     (some(at), some(:side(source))) = (entry.building, entry.decision) else continue
@@ -59,6 +139,10 @@ fn list_sides(entries: [Entry], sorting: Decisions) -> Sides {
   }
 
   sides
+}
+
+fn has_both(sides: Sides, group: Size) -> Bool {
+  sides.has((group, :first)) and sides.has((group, :second))
 }
 
 fn verdict_on(entry: Entry, source: Source, group: Size, sides: Sides) -> Verdict? {
@@ -73,8 +157,23 @@ fn list_faults(
   sorting: Decisions,
   sides: Sides,
 ) -> List<Fault> {
+  claim if result.is_empty() {
+    every entry in entries {
+      entry.decision is not none
+        and entry.building is some(at)
+        and entries.count(each => each.building == at) == 1
+        and if entry.decision is some(:side(_)) {
+          at < sorting.groups.size and not has_both(sides, sorting.groups[at])
+        }
+    }
+  }
+
   var times_listed = List.filled(buildings.size, 0)
-  for entry in entries {
+  for done, entry in entries {
+    invariant every at, times in times_listed {
+      times == entries[..done].count(each => each.building == at)
+    }
+
     if entry.building is some(at) { times_listed[at] += 1 }
   }
 
@@ -88,6 +187,15 @@ fn Entry.faults(
   sides: Sides,
   times_listed: [Int],
 ) -> List<Fault> {
+  claim if result.is_empty() {
+    @decision is not none
+      and @building is some(at)
+      and times_listed[at] <= 1
+      and if @decision is some(:side(_)) {
+        at < sorting.groups.size and not has_both(sides, sorting.groups[at])
+      }
+  }
+
   var faults = List<Fault>()
   if @decision is none {
     faults.push(@fault("the decision \"{@row.decision}\" isn't keep, drop, first or second"))
@@ -99,8 +207,7 @@ fn Entry.faults(
     faults.push(@fault("the building isn't queued, so it can't have a decision"))
   }
 
-  group = sorting.groups[at]
-  if @decision is some(:side(_)) and sides.has((group, :first)) and sides.has((group, :second)) {
+  if @decision is some(:side(_)) and has_both(sides, sorting.groups[at]) {
     faults.push(@fault("the building's group has both first and second"))
   }
 
