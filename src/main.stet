@@ -84,6 +84,12 @@ fn run(options: Options) {
     }
   }
 
+  claim before read_verdicts(_, listed, checked) {
+    any review.compare(buildings, _, _) returned compared {
+      identical(listed, buildings) and identical(checked, compared)
+    }
+  }
+
   claim before settlement.settle(compared, given) {
     any read_verdicts(_, _, checked) returned found {
       identical(checked, compared) and found == given
