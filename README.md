@@ -1,7 +1,8 @@
 # footprints
 
 Compares two volunteers' building outlines by exact shared area. It merges the duplicates, and
-queues terraces drawn as one building and real disagreements for a person to review.
+queues terraces drawn as one building and real disagreements for a person to review. Their
+decisions then finish the map.
 
     stet build
     tmp/main example/ana.geojson example/ben.geojson --out tmp/result
@@ -52,6 +53,7 @@ The folder has to be new or empty, and appears whole or not at all.
 | queued.geojson | The queued buildings, each with `review_rank` and `review_kind`. |
 | queue.csv | The queued groups, by most disputed ground, which is ground that only one volunteer drew as building. |
 | overlaps.csv | Every overlapping pair, with its shared area and score, and whether it's a match. |
+| decisions.csv | The sheet for a reviewer to fill in, with a row for each queued building. `x,y` is its first corner. |
 
 Features keep their geometry and properties, and gain `review_source`. Areas are in square grid
 units. Import the fractions into a spreadsheet as text, or it may take them for dates.
@@ -60,22 +62,64 @@ The exit code is 0 for success, even with a queue, 1 for faulty input, 2 for a w
 that can't be read, and 3 if the folder can't be saved. Any other code means that the run was cut
 short or couldn't print its summary, and the folder is then whole or missing.
 
+## Settling the queue
+Fill in the `decision` column of decisions.csv, and run again with the same files and options, into a
+new folder:
+
+    tmp/main example/ana.geojson example/ben.geojson --decisions tmp/result/decisions.csv --out tmp/day2
+
+| Decision | Means |
+|-|-|
+| `keep`, `drop` | Keep or drop this building. |
+| `first`, `second` | Among this group's rows that don't say keep or drop, keep that volunteer's buildings and drop the other's. |
+| empty | Undecided, unless another row says `first` or `second` for the group. A building with no row is always undecided. |
+
+A decision may be in any letter case. Save the sheet as CSV with commas. Its rows and columns may be
+in any order, and other columns are ignored, so they aren't copied to the next sheet. `building` and
+`decision` are required, and `x` and `y` are checked if they're filled in.
+
+A group is *settled* when all its buildings are decided and no two kept ones share any area. They then
+join merged.geojson or replaced.geojson, in input order, with `review_decision`. A dropped building's
+`review_replaced_by` is the kept one that shares most area with it, the earliest if there's a tie, or
+null. Other groups stay queued whole. One that's fully decided but keeps overlapping buildings is
+*held back*, and standard error names each such pair. The summary ends with the number of groups that
+were settled and held back.
+
+Carry on with the new decisions.csv. It lists the remaining queue, and then the settled groups with no
+rank. Leave those rows in, since each run starts again from the volunteers' files.
+
+A faulty sheet is refused, and each faulty row is listed. The faults are:
+- broken CSV, or one of those four headings repeated, or a required one missing
+- an unknown decision, or both `first` and `second` in one group
+- a building that's in neither file, or is listed twice
+- a decision for a building that the comparison doesn't queue
+- an `x` or `y` that isn't the building's, as when deleting a feature has renumbered those without
+  ids. A spreadsheet may round long coordinates, so import those columns as text, or clear them.
+
 ## What's proved, and what's tested
 Proved, for any run that has memory enough to finish. Here an area is the one that the program's
 geometry gives for one outline or two. That it's the true area is only tested.
-- Each feature in the two files becomes one building, with a name of its own, and has one line in
-  just one of the three layers that are passed on to be saved. They have no other features.
+- Each feature in the two files becomes one building, with a name of its own. Whatever the sheet
+  says, it has one line in just one of the three layers that are passed on to be saved. They have no
+  other features.
 - Every two buildings that share some area are listed as an overlap, once, with that area and the
   score that follows from it. No others are, so a pair that shares no area is never a match.
 - Two outlines match just when the rule above says so, with no rounding, at the user's threshold.
   A threshold is always above 0 and at most 1.
-- A building is only replaced by its match. That match is in the merged layer, and is by the
-  volunteer that `--keep` names.
-- No two buildings in the merged layer share any area, and one that overlaps nothing is always there.
+- Unless a reviewer drops it, a building is only replaced by its match. That match is in the merged
+  layer, and is by the volunteer that `--keep` names.
+- Whatever the sheet says, no two buildings in the merged layer share any area, and one that overlaps
+  nothing is always there.
 - Two buildings are in one group just when a chain of overlaps joins them, and each entry in the
   queue is one whole group.
-- A building is queued just when its group has an overlap within one volunteer's work, or one with an
-  unmatched outline.
+- The comparison queues a building just when its group has an overlap within one volunteer's work, or
+  one with an unmatched outline.
+- Given the rows that were read from the sheet, each building is decided as the table of decisions
+  says. With no row, or no sheet, it's undecided.
+- A group leaves the queue just when all its buildings are decided and no two kept ones share any
+  area. It leaves whole, and each building goes to the layer that was decided for it.
+- What replaces a dropped building is the kept one that shares most area with it, the earliest in a
+  tie, or nothing if none shares any.
 - The queue is in order of the disputed areas that were found.
 - Adding, subtracting, multiplying, dividing and comparing fractions is exact.
 - Files are only written by the library's call that saves a whole folder, which is never asked to
@@ -90,19 +134,22 @@ Only tested:
 - The geometry: the area of an outline, the area that two share, and that a shared wall has none.
   It's compared with a slow model that cuts the map into slabs, and with clipping.
 - A group's disputed ground, whether it's a split or a conflict, and the order of ties in the queue.
-- How one feature's corners, id and properties are read, and what its line then says. So are the two
-  tables, the summary, and reading a threshold from its text.
+- How one feature's corners, id and properties are read, and what its line then says. So are the
+  three tables, the summary, the held-back pairs, and reading a threshold from its text.
+- That the merged and replaced layers are in input order.
+- How a sheet's text is read into rows, and which rows are listed as faulty.
+- That no work is lost: running again with the sheet that a run wrote gives the same six files.
 - That files which name different grids are refused. A file that names none is taken on trust.
-- That a file with nothing wrong is accepted.
+- That a file or a sheet with nothing wrong is accepted.
 - That fractions are printed in lowest terms. No decision depends on that.
 - That the saved folder has those files, whole or not at all, despite kills, power cuts, a failing
   disk and two runs at once.
 
-A slow model of the whole comparison checks all five files and the summary, on generated villages
-with slanted walls, courtyards and buildings in two parts.
+A slow model of the whole comparison checks all six files and the summary, on generated sheets and
+villages with slanted walls, courtyards and buildings in two parts.
 
-A town of 140,000 buildings takes about 2 seconds and 240 MB. If overlaps join it all into one
-group, as when one volunteer's imagery is a few meters out, it takes 7 seconds and 360 MB on a
-centimeter grid, and 40 seconds on a millimeter grid, where the exact fractions are longer. Time
-grows with the square of one outline's corners: two of 10,000 take a second, and one building in
-10,000 parts takes 17.
+A town of 140,000 buildings takes about 2 seconds and 240 MB, with or without a sheet. If overlaps
+join it all into one group, as when one volunteer's imagery is a few meters out, it takes 7 seconds
+and 360 MB on a centimeter grid, and 40 seconds on a millimeter grid, where the exact fractions are
+longer. Time grows with the square of one outline's corners: two of 10,000 take a second, and one
+building in 10,000 parts takes 17.
