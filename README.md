@@ -114,8 +114,8 @@ geometry gives for one outline or two. That it's the true area is only tested.
   queue is one whole group.
 - The comparison queues a building just when its group has an overlap within one volunteer's work, or
   one with an unmatched outline.
-- Given the rows that were read from the sheet, each building is decided as the table of decisions
-  says. With no row, or no sheet, it's undecided.
+- Given the rows and decisions that were read from the sheet, each building is decided as the table
+  above says. With no row, or no sheet, it's undecided.
 - A group leaves the queue just when all its buildings are decided and no two kept ones share any
   area. It leaves whole, and each building goes to the layer that was decided for it.
 - What replaces a dropped building is the kept one that shares most area with it, the earliest in a
@@ -137,7 +137,7 @@ Only tested:
 - How one feature's corners, id and properties are read, and what its line then says. So are the
   three tables, the summary, the held-back pairs, and reading a threshold from its text.
 - That the merged and replaced layers are in input order.
-- How a sheet's text is read into rows, and which rows are listed as faulty.
+- How a sheet's text is read into rows and decisions, and which rows are listed as faulty.
 - That no work is lost: running again with the sheet that a run wrote gives the same six files.
 - That files which name different grids are refused. A file that names none is taken on trust.
 - That a file or a sheet with nothing wrong is accepted.
