@@ -1,7 +1,15 @@
 # Notes
 
 ## Open questions about the spec
-None.
+1. May two merged buildings overlap by a sliver? Taken at its word, the `--sliver` ticket would
+   sometimes merge both of a sliver's buildings, but it doesn't lift rule 5. So the rule wins, in just
+   those cases:
+   - If the comparison would keep both, that sliver joins their groups like any other overlap, and
+     the joined group is queued. So two new buildings that clip each other are still a conflict.
+   - If settling a group would merge both, it's held back. If each is in a group that would be
+     settled, both groups are.
+
+   A yes would shorten the queue further, and leave overlaps of up to AREA in merged.geojson.
 
 ## Rules that must always hold
 1. Whatever the sheet says, every input building appears once among the kept, replaced or queued.
@@ -16,6 +24,8 @@ None.
    up as decided.
 9. No work is lost: running again with the sheet that a run wrote, and the same inputs and options,
    writes the same six files.
+10. Without `--sliver`, or with 0, no overlap is a sliver.
+11. Whatever `--sliver` is, overlaps.csv is the same, and the two outlines of a match are in one group.
 
 ## Other rules
 - A refused run lists each faulty building of both files. The sheet is only checked once they're
@@ -61,3 +71,8 @@ None.
   in a group that has both. A row of broken CSV is shown by its text, in place of its building.
 - A building in an unfinished or held-back group gets no `review_decision`. Only the new sheet has
   its decision.
+- `--sliver` is written in digits, so `10.0` and `1e4` are refused there.
+- A dropped building's successor is in its own group. A neighbor in another group, which only a
+  sliver touches, is never named.
+- A sliver that holds back two groups is named once. A group that's held back by its own overlaps has
+  only those named.
