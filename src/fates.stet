@@ -4,13 +4,20 @@ import graph
 import ./layer { Building, Source }
 import ./matching { is_match }
 import ./overlaps { Overlap, are_among }
+import ./slivers { SliverArea }
 import ./threshold { Threshold }
 
 // `pair` is the position of the match among the overlapping pairs.
 pub type Fate = kept | replaced(pair: Size) | queued
 
-// Each list has an item for each building. A group is known by the position of its first building.
-pub data Decisions { matches: List<Size?>, groups: List<Size>, fates: List<Fate> }
+// `joins` says of each pair whether it joins its buildings into a group. The other lists have an
+// item for each building. A group is known by the position of its first building.
+pub data Decisions {
+  matches: List<Size?>,
+  joins: List<Bool>,
+  groups: List<Size>,
+  fates: List<Fate>,
+}
 
 // A building is only replaced by its match, which is kept.
 pub spec fn replaces_only_by_matches(
@@ -34,20 +41,22 @@ pub spec fn keeps_no_overlap(pairs: [Overlap], fates: [Fate]) -> Bool {
   }
 }
 
-// A chain of overlaps leads from `a` to `b`. It either does without the last pair, or goes through
-// it one way or the other.
-pub spec fn are_chained(pairs: [Overlap], a: Int, b: Int) -> Bool {
+// A chain of joining overlaps leads from `a` to `b`. It either does without the last pair, or goes
+// through it one way or the other.
+pub spec fn are_chained(pairs: [Overlap], joins: [Bool], a: Int, b: Int) -> Bool {
   last = pairs.last() else return a == b
   rest = pairs[..pairs.size - 1]
-  are_chained(rest, a, b)
-    or (are_chained(rest, a, last.one) and are_chained(rest, last.other, b))
-    or (are_chained(rest, a, last.other) and are_chained(rest, last.one, b))
+  if joins.get(rest.size) != true { return are_chained(rest, joins, a, b) }
+
+  are_chained(rest, joins, a, b)
+    or (are_chained(rest, joins, a, last.one) and are_chained(rest, joins, last.other, b))
+    or (are_chained(rest, joins, a, last.other) and are_chained(rest, joins, last.one, b))
 }
 
-pub spec fn are_the_groups(pairs: [Overlap], groups: [Size]) -> Bool {
+pub spec fn are_the_groups(pairs: [Overlap], joins: [Bool], groups: [Size]) -> Bool {
   opaque
   every a, group in groups {
-    every b, other_group in groups { (group == other_group) == are_chained(pairs, a, b) }
+    every b, other_group in groups { (group == other_group) == are_chained(pairs, joins, a, b) }
   }
 }
 
@@ -60,6 +69,7 @@ pub spec fn needs_review(
 ) -> Bool {
   any pair in pairs {
     decisions.groups.get(pair.one) == decisions.groups.get(building)
+      and decisions.groups.get(pair.other) == decisions.groups.get(building)
       and is_unresolved(buildings, decisions.matches, pair)
   }
 }
@@ -77,6 +87,7 @@ pub fn decide(
   pairs: [Overlap],
   threshold: Threshold,
   keep: Source,
+  sliver: SliverArea,
 ) -> Decisions {
   proved require are_among(pairs, buildings.size)
   claim result.fates.size == buildings.size and result.groups.size == buildings.size
@@ -86,8 +97,11 @@ pub fn decide(
   }
 
   claim keeps_no_overlap(pairs, result.fates)
-  claim are_the_groups(pairs, result.groups)
-  claim every pair in pairs { result.groups[pair.one] == result.groups[pair.other] }
+  claim are_the_groups(pairs, result.joins, result.groups)
+  claim every at, pair in pairs {
+    if result.joins[at] { result.groups[pair.one] == result.groups[pair.other] }
+  }
+
   claim every building, fate in result.fates {
     if every pair in pairs { not pair.involves(building) } { fate is :kept }
   }
@@ -98,21 +112,29 @@ pub fn decide(
   }
 
   matches = matching.find_matches(buildings, pairs, threshold)
-  groups = find_groups(buildings.size, pairs)
+  joins = slivers.find_slivers(pairs, matches, sliver).map(is_sliver => not is_sliver)
+  groups = find_groups(buildings.size, pairs, joins)
 
   var unsettled = Set<Size>()
   for at, pair in pairs {
     invariant every group in unsettled {
       any earlier in pairs[..at] {
-        groups[earlier.one] == group and is_unresolved(buildings, matches, earlier)
+        groups[earlier.one] == group
+          and groups[earlier.other] == group
+          and is_unresolved(buildings, matches, earlier)
       }
     }
 
     invariant every earlier in pairs[..at] {
-      if is_unresolved(buildings, matches, earlier) { unsettled.has(groups[earlier.one]) }
+      if groups[earlier.one] == groups[earlier.other]
+          and is_unresolved(buildings, matches, earlier) {
+        unsettled.has(groups[earlier.one])
+      }
     }
 
-    if is_in_doubt(buildings, matches, pair) { unsettled.add(groups[pair.one]) }
+    if pair.is_in_one_group(groups) and is_in_doubt(buildings, matches, pair) {
+      unsettled.add(groups[pair.one])
+    }
   }
 
   fates = List<Fate>.filled_by(buildings.size, building => {
@@ -121,7 +143,7 @@ pub fn decide(
     if buildings[building].source == keep { :kept } else { :replaced(at) }
   })
 
-  Decisions { matches, groups, fates }
+  Decisions { matches, joins, groups, fates }
 }
 
 // Two outlines that have other matches may overlap, as when a row is traced a little to one side.
@@ -134,11 +156,14 @@ fn is_in_doubt(buildings: [Building], matches: [Size?], pair: Overlap) -> Bool {
     or matches[pair.other] is none
 }
 
-fn find_groups(count: Size, pairs: [Overlap]) -> List<Size> {
-  proved require are_among(pairs, count)
+fn find_groups(count: Size, pairs: [Overlap], joins: [Bool]) -> List<Size> {
+  proved require are_among(pairs, count), joins.size == pairs.size
   claim result.size == count
-  claim every pair in pairs { result[pair.one] == result[pair.other] }
-  claim are_the_groups(pairs, result)
+  claim every at, pair in pairs {
+    if joins[at] { result[pair.one] == result[pair.other] }
+  }
+
+  claim are_the_groups(pairs, joins, result)
   claim every building in 0..count {
     if every pair in pairs { not pair.involves(building) } {
       every other in 0..count {
@@ -151,17 +176,20 @@ fn find_groups(count: Size, pairs: [Overlap]) -> List<Size> {
   for at, pair in pairs {
     invariant every a in 0..count {
       every b in 0..count {
-        (sets.smallest_in_set(a) == sets.smallest_in_set(b)) == are_chained(pairs[..at], a, b)
+        (sets.smallest_in_set(a) == sets.smallest_in_set(b))
+          == are_chained(pairs[..at], joins, a, b)
       }
     }
 
-    _ = sets.union(pair.one, pair.other)
+    if joins[at] { _ = sets.union(pair.one, pair.other) }
   }
 
   sets.labels(count)
 }
 
-proof fn a_chain_needs_an_overlap(pairs: [Overlap], a: Int, b: Int) {
-  about are_chained(pairs, a, b)
-  claim if every pair in pairs { not pair.involves(a) } { are_chained(pairs, a, b) == (a == b) }
+proof fn a_chain_needs_an_overlap(pairs: [Overlap], joins: [Bool], a: Int, b: Int) {
+  about are_chained(pairs, joins, a, b)
+  claim if every pair in pairs { not pair.involves(a) } {
+    are_chained(pairs, joins, a, b) == (a == b)
+  }
 }

@@ -1,7 +1,7 @@
 import ./street { house }
 
-fn fates_of(buildings: [Building], keep: Source = :first) -> List<Fate> {
-  decide(buildings, overlaps.find_overlaps(buildings), threshold.usual, keep).fates
+fn fates_of(buildings: [Building], keep: Source = :first, sliver: SliverArea = 0) -> List<Fate> {
+  decide(buildings, overlaps.find_overlaps(buildings), threshold.usual, keep, sliver).fates
 }
 
 test "buildings that overlap nothing are kept" {
@@ -29,4 +29,26 @@ test "a volunteer's own overlap is queued, even if every outline has a match" {
     house(:second, 0, 10),
     house(:second, 10, 20),
   ]) == [:queued, :queued, :queued, :queued]
+}
+
+// The second volunteer traced the row a little to one side, and missed its last house.
+fn short_row() -> List<Building> {
+  [
+    house(:first, 0, 10),
+    house(:first, 10, 20),
+    house(:first, 20, 30),
+    house(:second, 1, 11),
+    house(:second, 11, 21),
+  ]
+}
+
+test "slivers don't queue a row for the house that's left over" {
+  expect fates_of(short_row(), sliver: 10) == [:kept, :kept, :kept, :replaced(0), :replaced(2)]
+  expect fates_of(short_row(), sliver: 9) == [:queued, :queued, :queued, :queued, :queued]
+}
+
+test "a sliver counts if other overlaps put its buildings in one group" {
+  row = [house(:first, 0, 10), house(:first, 10, 20), house(:second, 0, 12), house(:second, 11, 20)]
+  expect fates_of(row, sliver: 10) == [:queued, :queued, :queued, :queued]
+  expect fates_of(row, sliver: 20) == [:kept, :kept, :replaced(0), :replaced(2)]
 }

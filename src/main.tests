@@ -442,11 +442,9 @@ fn expected_summary(count: Int, reviewed: Reviewed) -> Text {
   expected = reviewed.outcome
   replaced = expected.replaced_by.size + reviewed.dropped.size
   queued = expected.queue.sum(entry => entry.members.size)
-  lone =
-    expected.kept.count(at => not expected.pairs.any(pair => pair.one == at or pair.other == at))
   """
     {count.with_noun("building")}: {expected.kept.size} kept, {replaced} replaced, {queued} queued
-    new buildings: {lone}
+    new buildings: {expected.new.size}
     duplicate pairs: {expected.replaced_by.size}
     drawn as several: {expected.queue.count(entry => entry.kind == "split")}
     conflicts: {expected.queue.count(entry => entry.kind == "conflict")}
@@ -462,7 +460,7 @@ test "a run writes and prints all that the model expects" (
   drawn = village.sketches()
   street = sketches.street_of(drawn)
   no_marks = List.filled(drawn.size, Mark.no_row)
-  expected = street.expected_review(street.expected_outcome(tenths, keep), no_marks)
+  expected = street.expected_review(street.expected_outcome(tenths, keep, 0), no_marks)
   with_tool(() => {
     write_file("one", layer_of(drawn, :first))
     write_file("two", layer_of(drawn, :second))
@@ -488,7 +486,7 @@ fn Reviewer.marks_for(self, count: Size, compared: Outcome) -> List<Mark> {
 
 fn expect_review_as_in_model(drawn: [Sketch], reviewer: Reviewer, tenths: Tenths, keep: Source) {
   street = sketches.street_of(drawn)
-  compared = street.expected_outcome(tenths, keep)
+  compared = street.expected_outcome(tenths, keep, 0)
   marks = reviewer.marks_for(drawn.size, compared)
   var listed = street.everyone().filter(at => marks[at] is not :no_row)
   if reviewer.is_bottom_up { listed.reverse() }

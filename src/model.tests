@@ -12,7 +12,12 @@ pub data Street { sources: List<Source>, tiles: List<Tile> }
 // A threshold, in tenths.
 pub type Tenths = Int where 1 <= it <= 10
 
+// The most that a sliver shares. A sketch's lot is 64, so this may be above or below any overlap.
+pub type Slight = Int where 0 <= it <= 200
+
+// `kept` includes the `new` buildings.
 pub data Outcome {
+  new: List<Int> = [],
   kept: List<Int> = [],
   replaced_by: List<(Int, Int)> = [],
   queue: List<Entry> = [],
@@ -22,11 +27,14 @@ pub data Outcome {
 pub data Entry { members: List<Int>, kind: Text, disputed: Fraction }
 pub data Pair { one: Int, other: Int, shared: Fraction, score: Fraction, is_match: Bool }
 
-pub fn Street.expected_outcome(self, tenths: Tenths, keep: Source) -> Outcome {
-  var outcome = Outcome { pairs: @pairs(tenths) }
+pub fn Street.expected_outcome(self, tenths: Tenths, keep: Source, sliver: Slight) -> Outcome {
+  pairs = @pairs(tenths)
+  links = pairs.filter(pair => pair.is_match or Fraction.whole(sliver).is_less_than(pair.shared))
+  var outcome = Outcome { pairs }
   for at, source in @sources {
-    group = @group_of(at)
+    group = @group_of(at, links)
     if group.size == 1 {
+      outcome.new.push(at)
       outcome.kept.push(at)
     } else if not @are_duplicates(group, tenths) {
       if group[0] == at { outcome.queue.push(@entry_for(group, tenths)) }
@@ -79,11 +87,12 @@ fn Street.pairs(self, tenths: Tenths) -> List<Pair> {
   pairs
 }
 
-fn Street.group_of(self, start: Int) -> List<Int> {
+fn Street.group_of(self, start: Int, links: [Pair]) -> List<Int> {
   var group: List<Int> = [start]
   loop {
-    grown =
-      @everyone().filter(at => @tiles.any(tile => tile.under.has(at) and tile.is_under(group)))
+    reached = links.filter(pair => group.has(pair.one) or group.has(pair.other))
+    grown = @everyone()
+      .filter(at => at == start or reached.any(pair => pair.one == at or pair.other == at))
     if grown == group { return group }
     group = grown
   }
@@ -168,7 +177,7 @@ pub fn Street.faulty_rows(self, compared: Outcome, marks: [Mark]) -> List<Int> {
 }
 
 pub fn Street.expected_review(self, compared: Outcome, marks: [Mark]) -> Reviewed {
-  words = @everyone().map(at => @word_for(at, marks))
+  words = @everyone().map(at => @word_for(at, compared, marks))
   var after = Reviewed { outcome: Outcome { ..compared, queue: [] }, words }
   for entry in compared.queue {
     kept = entry.members.filter(at => words[at] == "keep")
@@ -193,11 +202,12 @@ pub fn Street.expected_review(self, compared: Outcome, marks: [Mark]) -> Reviewe
 }
 
 // What the new sheet says of a building.
-fn Street.word_for(self, at: Int, marks: [Mark]) -> Text {
+fn Street.word_for(self, at: Int, compared: Outcome, marks: [Mark]) -> Text {
   if marks[at] is :no_row { return "" }
   if marks[at] is :keep | :drop { return marks[at].name }
 
-  chooser = @group_of(at).first_where(each => marks[each] is :first | :second) else return ""
+  entry = compared.queue.first_where(each => each.members.has(at)) else return ""
+  chooser = entry.members.first_where(each => marks[each] is :first | :second) else return ""
   if marks[chooser].name == @sources[at].name { "keep" } else { "drop" }
 }
 

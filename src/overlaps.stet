@@ -23,6 +23,9 @@ pub fn Overlap.partner_of(self, building: Int) -> Size {
   if building == @one { @other } else { @one }
 }
 
+// `groups` has each building's group. Only a sliver can lie between two.
+pub fn Overlap.is_in_one_group(self, groups: [Size]) -> Bool { groups[@one] == groups[@other] }
+
 pub spec fn are_among(overlaps: [Overlap], count: Int) -> Bool {
   every pair in overlaps { pair.other < count }
 }

@@ -5,6 +5,7 @@ import ./fraction
 import ./layer { Building, Source }
 import ./matching
 import ./overlaps { Overlap, share_ground }
+import ./slivers { SliverArea }
 import ./threshold { Threshold }
 
 // Buildings are given by their positions in the list that was compared.
@@ -53,7 +54,12 @@ pub spec fn is_most_disputed_first(queue: [Dispute]) -> Bool {
   every at in 1..queue.size { not queue[at - 1].disputed.is_below(queue[at].disputed) }
 }
 
-pub fn compare(buildings: [Building], threshold: Threshold, keep: Source) -> Review {
+pub fn compare(
+  buildings: [Building],
+  threshold: Threshold,
+  keep: Source,
+  sliver: SliverArea = 0,
+) -> Review {
   // Every building appears once among the kept, replaced or queued.
   claim every building in 0..buildings.size { result.appearances(building) == 1 }
 
@@ -75,7 +81,7 @@ pub fn compare(buildings: [Building], threshold: Threshold, keep: Source) -> Rev
 
   // Two buildings are in one group just when a chain of overlaps joins them, and each entry in the
   // queue is one group.
-  claim fates.are_the_groups(result.pairs, result.decisions.groups)
+  claim fates.are_the_groups(result.pairs, result.decisions.joins, result.decisions.groups)
   claim every dispute in result.queue { is_whole_group(result.decisions.groups, dispute.members) }
 
   // A building that overlaps nothing is kept, whatever else is on the map.
@@ -120,7 +126,7 @@ pub fn compare(buildings: [Building], threshold: Threshold, keep: Source) -> Rev
   }
 
   pairs = overlaps.find_overlaps(buildings)
-  decisions = fates.decide(buildings, pairs, threshold, keep)
+  decisions = fates.decide(buildings, pairs, threshold, keep, sliver)
   var queue = list_disputes(buildings, pairs, decisions, threshold)
   rank(edit queue)
   Review {
@@ -183,7 +189,9 @@ fn list_disputes(
     times_queued(result, building) == if fate is :queued { 1 } else { 0 }
   }
 
-  pairs_by_group = pairs.group_by(pair => decisions.groups[pair.one])
+  var pairs_by_group = pairs.group_by(pair => decisions.groups[pair.one])
+  for _, edit own in pairs_by_group { own.retain(pair => pair.is_in_one_group(decisions.groups)) }
+
   var queue = List<Dispute>()
   for group, members in list_queued_by_group(decisions) {
     invariant every building, fate in decisions.fates {

@@ -1,4 +1,4 @@
-import ./model { Street, Tenths }
+import ./model { Slight, Street, Tenths }
 import ./outline { Outline }
 import ./sketches { Village }
 import ./squares { Plot }
@@ -24,17 +24,37 @@ test "the queue starts with the most disputed ground, and ties keep their order"
     == ["[3, 8] conflict 180", "[1, 7] conflict 100", "[2, 6] conflict 100", "[0, 4, 5] split 0"]
 }
 
-fn expect_plots_as_in_model(plots: [Plot], tenths: Tenths, keep: Source) {
+test "a sliver with another group changes neither a group's kind nor its disputed ground" {
+  buildings = [
+    house(:first, 0, 21),
+    house(:first, 26, 36),
+    house(:second, 0, 10),
+    house(:second, 10, 20),
+    house(:second, 20, 30),
+  ]
+  review = compare(buildings, threshold.usual, :first, sliver: 10)
+  expect review.queue.map(each => "{each.members} {each.kind.name} {each.disputed}")
+    == ["[1, 4] conflict 120", "[0, 2, 3] split 10"]
+}
+
+fn expect_plots_as_in_model(plots: [Plot], tenths: Tenths, keep: Source, sliver: Slight) {
   buildings = plots.map(plot => {
     block(plot.source, plot.left, plot.bottom, plot.left + plot.width, plot.bottom + plot.depth)
   })
 
-  expect_as_in_model(buildings, squares.street_of(plots), tenths, keep)
+  expect_as_in_model(buildings, squares.street_of(plots), tenths, keep, sliver)
 }
 
-fn expect_as_in_model(buildings: [Building], ground: Street, tenths: Tenths, keep: Source) {
-  review = compare(buildings, Threshold.read("{tenths}/10") else panic("it's in range"), keep)
-  expected = ground.expected_outcome(tenths, keep)
+fn expect_as_in_model(
+  buildings: [Building],
+  ground: Street,
+  tenths: Tenths,
+  keep: Source,
+  sliver: Slight,
+) {
+  least = Threshold.read("{tenths}/10") else panic("it's in range")
+  review = compare(buildings, least, keep, sliver)
+  expected = ground.expected_outcome(tenths, keep, sliver)
 
   expect review.kept.map(at => Int(at)) == expected.kept
   expect review.replaced.map(each => {
@@ -49,9 +69,15 @@ fn expect_as_in_model(buildings: [Building], ground: Street, tenths: Tenths, kee
 }
 
 type Plots = List<Plot> where it.size <= 8
+type PlotArea = Int where 0 <= it <= 18
 
-test "any rectangles are sorted as in the model" (plots: Plots, tenths: Tenths, keep: Source) {
-  expect_plots_as_in_model(plots, tenths, keep)
+test "any rectangles are sorted as in the model" (
+  plots: Plots,
+  tenths: Tenths,
+  keep: Source,
+  area: PlotArea,
+) {
+  for sliver in [0, area] { expect_plots_as_in_model(plots, tenths, keep, sliver) }
 }
 
 // Cuts a street that's 5 long into houses, with a wall wherever `walls` has a bit set.
@@ -68,11 +94,12 @@ fn terrace(source: Source, start: Int, walls: Int) -> List<Plot> {
 
 // Random rectangles seldom make ties, splits or rows of duplicates, which are common here.
 test "every way of drawing a short terrace twice is sorted as in the model" {
+  sliver = each(0, 2, 4)
   for first_walls in 0..16 {
     for second_walls in 0..16 {
       for start in 0..=1 {
         plots = terrace(:first, 0, first_walls) + terrace(:second, start, second_walls)
-        for tenths in [3, 5, 8] { expect_plots_as_in_model(plots, tenths, :second) }
+        for tenths in [3, 5, 8] { expect_plots_as_in_model(plots, tenths, :second, sliver) }
       }
     }
   }
@@ -82,6 +109,7 @@ test "slanted buildings with courtyards and parts are sorted as in the model" (
   village: Village,
   tenths: Tenths,
   keep: Source,
+  area: Slight,
 ) {
   drawn = village.sketches()
   buildings = drawn.map(sketch => {
@@ -94,5 +122,6 @@ test "slanted buildings with courtyards and parts are sorted as in the model" (
     }
   })
 
-  expect_as_in_model(buildings, sketches.street_of(drawn), tenths, keep)
+  ground = sketches.street_of(drawn)
+  for sliver in [0, area] { expect_as_in_model(buildings, ground, tenths, keep, sliver) }
 }
