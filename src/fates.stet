@@ -113,6 +113,26 @@ pub fn decide(
 
   matches = matching.find_matches(buildings, pairs, threshold)
   joins = slivers.find_slivers(pairs, matches, sliver).map(is_sliver => not is_sliver)
+  draft = decide_by_groups(buildings, pairs, matches, joins, keep)
+  if not pairs.any(pair => draft.keeps_both(pair)) { return draft }
+
+  // No ground may be merged twice, so a sliver between two kept buildings joins them after all.
+  // That queues their groups, and keeps nothing new, so once is enough.
+  more_joins = List.filled_by(pairs.size, at => joins[at] or draft.keeps_both(pairs[at]))
+  decide_by_groups(buildings, pairs, draft.matches, more_joins, keep)
+}
+
+fn Decisions.keeps_both(self, pair: Overlap) -> Bool {
+  @fates[pair.one] is :kept and @fates[pair.other] is :kept
+}
+
+fn decide_by_groups(
+  buildings: [Building],
+  pairs: [Overlap],
+  take matches: List<Size?>,
+  take joins: List<Bool>,
+  keep: Source,
+) -> Decisions {
   groups = find_groups(buildings.size, pairs, joins)
 
   var unsettled = Set<Size>()

@@ -52,3 +52,18 @@ test "a sliver counts if other overlaps put its buildings in one group" {
   expect fates_of(row, sliver: 10) == [:queued, :queued, :queued, :queued]
   expect fates_of(row, sliver: 20) == [:kept, :kept, :replaced(0), :replaced(2)]
 }
+
+test "two buildings that would both be new are queued for their sliver" {
+  clipped = [house(:first, 0, 10), house(each(Source.all), 9, 20)]
+  expect fates_of(clipped, sliver: 10) == [:queued, :queued]
+}
+
+test "a volunteer's own sliver is queued only if theirs are the outlines to keep" {
+  row = [house(:first, 0, 10), house(:first, 10, 20), house(:second, 0, 11), house(:second, 10, 20)]
+  expect fates_of(row, :first, 10) == [:kept, :kept, :replaced(0), :replaced(2)]
+  expect fates_of(row, :second, 10) == [:queued, :queued, :queued, :queued]
+}
+
+test "a sliver that would be merged queues its two groups, and not the rest of the row" {
+  expect fates_of(short_row(), :second, 10) == [:replaced(0), :queued, :queued, :kept, :queued]
+}

@@ -30,7 +30,13 @@ pub data Pair { one: Int, other: Int, shared: Fraction, score: Fraction, is_matc
 pub fn Street.expected_outcome(self, tenths: Tenths, keep: Source, sliver: Slight) -> Outcome {
   pairs = @pairs(tenths)
   links = pairs.filter(pair => pair.is_match or Fraction.whole(sliver).is_less_than(pair.shared))
-  var outcome = Outcome { pairs }
+  kept = @sorted_by_links(links, tenths, keep).kept
+  merged_twice = pairs.filter(pair => kept.has(pair.one) and kept.has(pair.other))
+  Outcome { ..@sorted_by_links(links + merged_twice, tenths, keep), pairs }
+}
+
+fn Street.sorted_by_links(self, links: [Pair], tenths: Tenths, keep: Source) -> Outcome {
+  var outcome = Outcome {}
   for at, source in @sources {
     group = @group_of(at, links)
     if group.size == 1 {

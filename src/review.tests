@@ -56,6 +56,7 @@ fn expect_as_in_model(
   review = compare(buildings, least, keep, sliver)
   expected = ground.expected_outcome(tenths, keep, sliver)
 
+  expect not review.pairs.any(pair => review.kept.has(pair.one) and review.kept.has(pair.other))
   expect review.kept.map(at => Int(at)) == expected.kept
   expect review.replaced.map(each => {
     (Int(each.building), Int(review.pairs[each.pair].partner_of(each.building)))
