@@ -183,17 +183,25 @@ pub fn Street.faulty_rows(self, compared: Outcome, marks: [Mark]) -> List<Int> {
 }
 
 pub fn Street.expected_review(self, compared: Outcome, marks: [Mark]) -> Reviewed {
+  kept = @reviewed(compared, marks, forbidden: []).outcome.kept
+  merged_twice = compared.pairs.filter(pair => kept.has(pair.one) and kept.has(pair.other))
+  @reviewed(compared, marks, forbidden: merged_twice)
+}
+
+// Settles each group by itself, but holds back any that has a building of a `forbidden` pair.
+fn Street.reviewed(self, compared: Outcome, marks: [Mark], forbidden: [Pair]) -> Reviewed {
   words = @everyone().map(at => @word_for(at, compared, marks))
   var after = Reviewed { outcome: Outcome { ..compared, queue: [] }, words }
   for entry in compared.queue {
     kept = entry.members.filter(at => words[at] == "keep")
     clashes = compared.pairs.filter(pair => kept.has(pair.one) and kept.has(pair.other))
+      + entry.members.flat_map(at => forbidden.filter(pair => pair.one == at or pair.other == at))
     if entry.members.any(at => words[at] == "") {
       after.outcome.queue.push(entry)
     } else if not clashes.is_empty() {
       after.outcome.queue.push(entry)
       after.held_back += 1
-      after.clashes.append(clashes.map(pair => (pair.one, pair.other)))
+      for pair in clashes { after.clashes.push_unique((pair.one, pair.other)) }
     } else {
       after.settled.push(entry)
       after.outcome.kept.extend(kept)

@@ -92,9 +92,11 @@ pub fn review_summary(outcome: Settlement) -> Text {
   "settled by review: {outcome.settled.size}\nheld back: {outcome.held_back.size}"
 }
 
+// A sliver may hold back two groups, but it's only named once.
 pub fn held_back_warnings(buildings: [Building], outcome: Settlement) -> List<Text> {
-  outcome.held_back.flatten().map(pair => {
-    (one, other) = (buildings[pair.one].name(), buildings[pair.other].name())
+  clashes = Set.of(outcome.held_back.flatten().map(pair => (pair.one, pair.other)))
+  clashes.map(pair => {
+    (one, other) = (buildings[pair.0].name(), buildings[pair.1].name())
     "held back: {one} and {other} overlap, but both are to be kept"
   })
 }

@@ -41,13 +41,7 @@ pub spec fn is_whole_group(groups: [Size], members: [Size]) -> Bool {
 pub spec fn Review.is_consistent(self, count: Int) -> Bool {
   overlaps.are_among(@pairs, count)
     and (every building in 0..count { @appearances(building) == 1 })
-    and (every pair in @pairs { not @kept.has(pair.one) or not @kept.has(pair.other) })
-    and every dispute in @queue { stands_apart(@pairs, dispute.members) }
-}
-
-// No overlap joins a member to a building that isn't one.
-pub spec fn stands_apart(pairs: [Overlap], members: [Size]) -> Bool {
-  every pair in pairs { members.has(pair.one) == members.has(pair.other) }
+    and every pair in @pairs { not @kept.has(pair.one) or not @kept.has(pair.other) }
 }
 
 pub spec fn is_most_disputed_first(queue: [Dispute]) -> Bool {

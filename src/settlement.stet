@@ -8,7 +8,7 @@ pub type Verdict = keep | drop
 
 // Where each building ends up. `verdicts` has an item for each building, even if its group is
 // unfinished. `held_back` has, for each group that's held back, its overlaps between kept
-// buildings.
+// buildings. A sliver that holds back two groups is listed for both.
 pub data Settlement {
   verdicts: List<Verdict?>,
   kept: List<Size>,
@@ -35,14 +35,33 @@ spec fn is_to_be_kept(verdicts: [Verdict?], building: Int) -> Bool {
   verdicts.get(building) is some(some(:keep))
 }
 
-spec fn is_clash(verdicts: [Verdict?], pair: Overlap) -> Bool {
-  is_to_be_kept(verdicts, pair.one) and is_to_be_kept(verdicts, pair.other)
+spec fn is_clash(groups: [Size], verdicts: [Verdict?], pair: Overlap) -> Bool {
+  groups.get(pair.one) == groups.get(pair.other)
+    and is_to_be_kept(verdicts, pair.one)
+    and is_to_be_kept(verdicts, pair.other)
 }
 
 // All of the group is decided, and no two of its buildings that are to be kept overlap.
-spec fn can_settle(pairs: [Overlap], verdicts: [Verdict?], members: [Size]) -> Bool {
-  is_decided(verdicts, members) and every pair in pairs {
-    if members.has(pair.one) { not is_clash(verdicts, pair) }
+spec fn is_ready(review: Review, verdicts: [Verdict?], members: [Size]) -> Bool {
+  is_decided(verdicts, members) and every pair in review.pairs {
+    if members.has(pair.one) { not is_clash(review.decisions.groups, verdicts, pair) }
+  }
+}
+
+// The building would be in the merged layer if every group that's ready were settled.
+spec fn is_proposed(review: Review, verdicts: [Verdict?], building: Size) -> Bool {
+  review.kept.has(building)
+    or (is_to_be_kept(verdicts, building) and any group in review.queue {
+      group.members.has(building) and is_ready(review, verdicts, group.members)
+    })
+}
+
+// The group is ready, and none of its buildings would overlap another group's in the merged layer.
+spec fn can_settle(review: Review, verdicts: [Verdict?], members: [Size]) -> Bool {
+  is_ready(review, verdicts, members) and every pair in review.pairs {
+    if members.has(pair.one) or members.has(pair.other) {
+      not is_proposed(review, verdicts, pair.one) or not is_proposed(review, verdicts, pair.other)
+    }
   }
 }
 
@@ -50,24 +69,31 @@ spec fn is_member(groups: [Dispute], building: Size) -> Bool {
   any group in groups { group.members.has(building) }
 }
 
-// No building that's to be kept shares more area with the dropped one than its successor does, or
-// as much while coming earlier. If it has no successor, none shares any.
-spec fn names_successor(pairs: [Overlap], verdicts: [Verdict?], removal: Removal) -> Bool {
+// No building that the group keeps shares more area with the dropped one than its successor does,
+// or as much while coming earlier. If it has no successor, none shares any.
+spec fn names_successor(
+  pairs: [Overlap],
+  groups: [Size],
+  verdicts: [Verdict?],
+  removal: Removal,
+) -> Bool {
   opaque
   dropped = removal.building
   successor = removal.successor
-    else return every pair in pairs { not is_candidate(verdicts, pair, dropped) }
+    else return every pair in pairs { not is_candidate(groups, verdicts, pair, dropped) }
   any best in pairs {
-    is_candidate(verdicts, best, dropped)
+    is_candidate(groups, verdicts, best, dropped)
       and best.partner_of(dropped) == successor
       and every pair in pairs {
-        if is_candidate(verdicts, pair, dropped) { not outranks(pair, best, dropped) }
+        if is_candidate(groups, verdicts, pair, dropped) { not outranks(pair, best, dropped) }
       }
   }
 }
 
-spec fn is_candidate(verdicts: [Verdict?], pair: Overlap, dropped: Int) -> Bool {
-  pair.involves(dropped) and is_to_be_kept(verdicts, pair.partner_of(dropped))
+spec fn is_candidate(groups: [Size], verdicts: [Verdict?], pair: Overlap, dropped: Int) -> Bool {
+  pair.involves(dropped)
+    and groups.get(pair.one) == groups.get(pair.other)
+    and is_to_be_kept(verdicts, pair.partner_of(dropped))
 }
 
 spec fn outranks(pair: Overlap, rival: Overlap, dropped: Int) -> Bool {
@@ -88,9 +114,9 @@ pub fn settle(review: Review, verdicts: [Verdict?]) -> Settlement {
 
   // A group leaves the queue just when it can be settled, and both lists keep their order.
   claim result.settled
-    == review.queue.filter(dispute => can_settle(review.pairs, verdicts, dispute.members))
+    == review.queue.filter(dispute => can_settle(review, verdicts, dispute.members))
   claim result.queue
-    == review.queue.filter(dispute => not can_settle(review.pairs, verdicts, dispute.members))
+    == review.queue.filter(dispute => not can_settle(review, verdicts, dispute.members))
   claim result.held_back.size
     == result.queue.count(dispute => is_decided(verdicts, dispute.members))
 
@@ -120,10 +146,6 @@ pub fn settle(review: Review, verdicts: [Verdict?]) -> Settlement {
     members_are_counted(settled, building)
   }
 
-  prove every pair in review.pairs { not kept.has(pair.one) or not kept.has(pair.other) } by {
-    one_of_a_pair_is_left_out(review, verdicts, settled, pair)
-  }
-
   replaced = list_replaced(review, pairs_of, verdicts, settled)
   Settlement { verdicts, kept, replaced, queue, settled, held_back }
 }
@@ -142,7 +164,7 @@ spec fn is_explained(
   })
     or (is_member(settled, removal.building)
       and verdicts.get(removal.building) is some(some(:drop))
-      and names_successor(review.pairs, verdicts, removal))
+      and names_successor(review.pairs, review.decisions.groups, verdicts, removal))
 }
 
 // Returns the groups that stay queued, those that are settled, and the clashes of those held back.
@@ -153,28 +175,32 @@ fn divide_queue(
 ) -> (List<Dispute>, List<Dispute>, List<List<Overlap>>) {
   proved require every building, own in pairs_of { are_pairs_of(building, review.pairs, own) }
   claim result.0
-    == review.queue.filter(dispute => not can_settle(review.pairs, verdicts, dispute.members))
-  claim result.1
-    == review.queue.filter(dispute => can_settle(review.pairs, verdicts, dispute.members))
+    == review.queue.filter(dispute => not can_settle(review, verdicts, dispute.members))
+  claim result.1 == review.queue.filter(dispute => can_settle(review, verdicts, dispute.members))
   claim result.2.size == result.0.count(dispute => is_decided(verdicts, dispute.members))
   claim every building: Int {
     times_queued(result.0, building) + times_queued(result.1, building)
       == times_queued(review.queue, building)
   }
 
+  proposed = find_proposed(review, pairs_of, verdicts)
   var queue = List<Dispute>(), settled = List<Dispute>(), held_back = List<List<Overlap>>()
   for done, dispute in review.queue {
     invariant settled
-      == review.queue[..done].filter(each => can_settle(review.pairs, verdicts, each.members))
+      == review.queue[..done].filter(each => can_settle(review, verdicts, each.members))
     invariant queue
-      == review.queue[..done].filter(each => not can_settle(review.pairs, verdicts, each.members))
+      == review.queue[..done].filter(each => not can_settle(review, verdicts, each.members))
 
     if dispute.members.any(at => verdicts[at] is none) {
       queue.push(dispute)
       continue
     }
 
-    clashes = list_clashes(review.pairs, pairs_of, verdicts, dispute.members)
+    var clashes = list_clashes(review, pairs_of, verdicts, dispute.members)
+    if clashes.is_empty() {
+      clashes = list_border_clashes(review.pairs, pairs_of, proposed, dispute.members)
+    }
+
     if clashes.is_empty() {
       settled.push(dispute)
     } else {
@@ -186,29 +212,67 @@ fn divide_queue(
   (queue, settled, held_back)
 }
 
-// Returns the group's overlaps in which both buildings are to be kept.
+// Returns, for each building, whether settling every group that's ready would merge it.
+fn find_proposed(review: Review, pairs_of: [List<Size>], verdicts: [Verdict?]) -> List<Bool> {
+  proved require every building, own in pairs_of { are_pairs_of(building, review.pairs, own) }
+
+  var proposed = List.filled(verdicts.size, false)
+  for building in review.kept { proposed[building] = true }
+  for dispute in review.queue {
+    if dispute.members.any(at => verdicts[at] is none) { continue }
+    if not list_clashes(review, pairs_of, verdicts, dispute.members).is_empty() { continue }
+    for member in dispute.members {
+      if verdicts[member] == :keep { proposed[member] = true }
+    }
+  }
+
+  proposed
+}
+
+// Returns the overlaps within the group in which both buildings are to be kept.
 fn list_clashes(
-  pairs: [Overlap],
+  review: Review,
   pairs_of: [List<Size>],
   verdicts: [Verdict?],
   members: [Size],
 ) -> List<Overlap> {
-  proved require every building, own in pairs_of { are_pairs_of(building, pairs, own) }
+  proved require every building, own in pairs_of { are_pairs_of(building, review.pairs, own) }
   claim every pair in result {
-    pairs.has(pair) and members.has(pair.one) and is_clash(verdicts, pair)
+    review.pairs.has(pair)
+      and members.has(pair.one)
+      and is_clash(review.decisions.groups, verdicts, pair)
   }
 
-  claim every pair in pairs {
-    if members.has(pair.one) and is_clash(verdicts, pair) { result.has(pair) }
+  claim every pair in review.pairs {
+    if members.has(pair.one) and is_clash(review.decisions.groups, verdicts, pair) {
+      result.has(pair)
+    }
   }
 
   var clashes = List<Overlap>()
   for member in members {
     for at in pairs_of[member] {
+      pair = review.pairs[at]
+      if pair.one != member or not pair.is_in_one_group(review.decisions.groups) { continue }
+      if verdicts[pair.one] == :keep and verdicts[pair.other] == :keep { clashes.push(pair) }
+    }
+  }
+
+  clashes
+}
+
+// Returns the slivers by which a group that's ready would overlap another in the merged layer.
+fn list_border_clashes(
+  pairs: [Overlap],
+  pairs_of: [List<Size>],
+  proposed: [Bool],
+  members: [Size],
+) -> List<Overlap> {
+  var clashes = List<Overlap>()
+  for member in members {
+    for at in pairs_of[member] {
       pair = pairs[at]
-      if pair.one == member and verdicts[pair.one] == :keep and verdicts[pair.other] == :keep {
-        clashes.push(pair)
-      }
+      if proposed[pair.one] and proposed[pair.other] { clashes.push(pair) }
     }
   }
 
@@ -246,7 +310,8 @@ fn list_replaced(
   })
 
   dropped = members_with(:drop, verdicts, settled).map(building => {
-    successor = find_successor(review.pairs, pairs_of[building], verdicts, building)
+    successor =
+      find_successor(review.pairs, review.decisions.groups, pairs_of[building], verdicts, building)
     Removal { building, successor }
   })
 
@@ -271,24 +336,31 @@ fn members_with(wanted: Verdict, verdicts: [Verdict?], groups: [Dispute]) -> Lis
   found
 }
 
-// Returns the kept building that shares the most area with this one, or the earliest if it's a tie.
-// `own` is the positions of the building's pairs.
-fn find_successor(pairs: [Overlap], own: [Size], verdicts: [Verdict?], building: Size) -> Size? {
+// Returns the kept building of its group that shares the most area with this one, or the earliest
+// if it's a tie. `own` is the positions of the building's pairs.
+fn find_successor(
+  pairs: [Overlap],
+  groups: [Size],
+  own: [Size],
+  verdicts: [Verdict?],
+  building: Size,
+) -> Size? {
   proved require are_pairs_of(building, pairs, own)
-  claim names_successor(pairs, verdicts, Removal { building, successor: result })
+  claim names_successor(pairs, groups, verdicts, Removal { building, successor: result })
 
   var best: Size? = none
   for done, at in own {
     invariant if best is some(found) {
-      found < pairs.size and is_candidate(verdicts, pairs[found], building)
+      found < pairs.size and is_candidate(groups, verdicts, pairs[found], building)
     }
 
     invariant every seen in own[..done] {
-      if is_candidate(verdicts, pairs[seen], building) {
+      if is_candidate(groups, verdicts, pairs[seen], building) {
         best is some(found) and not outranks(pairs[seen], pairs[found], building)
       }
     }
 
+    if not pairs[at].is_in_one_group(groups) { continue }
     if verdicts[pairs[at].partner_of(building)] != :keep { continue }
     if best is some(earlier) and not is_closer(pairs[at], pairs[earlier], building) { continue }
     best = at
@@ -310,26 +382,4 @@ fn is_closer(pair: Overlap, rival: Overlap, building: Size) -> Bool {
 proof fn members_are_counted(groups: [Dispute], building: Size) {
   claim times_queued(groups, building) >= 0
   claim is_member(groups, building) == (times_queued(groups, building) > 0)
-}
-
-// If either building is in a settled group then both are, so neither was kept by the comparison.
-proof fn one_of_a_pair_is_left_out(
-  review: Review,
-  verdicts: [Verdict?],
-  settled: [Dispute],
-  pair: Overlap,
-) {
-  require review.is_consistent(verdicts.size), review.pairs.has(pair)
-  require every group in settled {
-    review.queue.has(group) and can_settle(review.pairs, verdicts, group.members)
-  }
-
-  claim if is_member(settled, pair.one) or is_member(settled, pair.other) {
-    not review.kept.has(pair.one)
-      and not review.kept.has(pair.other)
-      and not is_clash(verdicts, pair)
-  }
-
-  members_are_counted(review.queue, pair.one)
-  members_are_counted(review.queue, pair.other)
 }
