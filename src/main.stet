@@ -11,6 +11,7 @@ import ./report
 import ./review { Review }
 import ./settlement { Verdict }
 import ./sheet
+import ./slivers { SliverArea }
 import ./threshold { Threshold }
 import ./verdicts
 
@@ -21,6 +22,10 @@ data Options {
   out: cli.File,  // the folder to create, which may already exist if it's empty
   threshold: Threshold = threshold.usual,  // the least overlap for a match, such as 0.75 or 75%
   keep: Source = :first,  // whose outline to keep of two duplicates
+  // an overlap of at most this area doesn't join buildings into a group,
+  // unless it's a match or both would be kept; on a centimeter grid,
+  // --sliver 10000 is one square meter
+  sliver: SliverArea = 0,
   decisions: cli.File?,  // a decisions.csv that a reviewer has filled in
 }
 
@@ -30,6 +35,7 @@ Options is cli.Cli {
   out as "-o --out FOLDER"
   threshold as "-t --threshold SHARE"
   keep as "--keep"
+  sliver as "--sliver AREA"
   decisions as "--decisions SHEET"
 }
 
@@ -61,9 +67,10 @@ fn main() -> u8 {
 
 fn run(options: Options) {
   // What's compared is all that was read from the two files, by the user's own options.
-  claim before review.compare(buildings, threshold, keep) {
+  claim before review.compare(buildings, threshold, keep, sliver) {
     threshold == options.threshold
       and keep == options.keep
+      and sliver == options.sliver
       and any load(first_path, _, first_source, _) returned some(a) {
         any load(second_path, _, second_source, _) returned some(b) {
           first_path == options.first.path()
@@ -85,7 +92,7 @@ fn run(options: Options) {
   }
 
   claim before read_verdicts(_, listed, checked) {
-    any review.compare(buildings, _, _) returned compared {
+    any review.compare(buildings, _, _, _) returned compared {
       identical(listed, buildings) and identical(checked, compared)
     }
   }
@@ -98,7 +105,7 @@ fn run(options: Options) {
 
   // What's saved is that comparison as it was settled, and has each of those buildings once.
   claim before save(_, files) {
-    any review.compare(buildings, _, _) returned compared {
+    any review.compare(buildings, _, _, _) returned compared {
       any settlement.settle(given, _) returned outcome {
         identical(given, compared)
           and report.are_files_of(files, buildings, outcome)
@@ -131,7 +138,7 @@ fn run(options: Options) {
 
   crs = a.crs else b.crs
   buildings = a.buildings + b.buildings
-  compared = review.compare(buildings, options.threshold, options.keep)
+  compared = review.compare(buildings, options.threshold, options.keep, options.sliver)
   outcome = settlement.settle(compared, read_verdicts(filled, buildings, compared))
   save(options.out.path(), report.files(buildings, compared, outcome, crs)) catch e {
     fail Failure.write_failed("can't save {options.out.text()}: {e}")

@@ -4,7 +4,7 @@ import server/scenarios {
   CommandResult, check_all_or_nothing, check_concurrent, main_host, read_file, run_command,
   write_file,
 }
-import ./model { Mark, Outcome, Reviewed, Tenths }
+import ./model { Mark, Outcome, Reviewed, Slight, Tenths }
 import ./sketches { Sketch, Village }
 
 const ana: [u8] = embed "../example/ana.geojson"
@@ -361,6 +361,126 @@ test "a sheet that can't be read exits 2, even if a layer is faulty" with scenar
   })
 }
 
+// The second volunteer traced the row a little to one side, and missed its last house.
+fn write_short_row() {
+  write_file("a", layer_of_blocks([
+    (`"h1"`, 0, 0, 10, 10),
+    (`"h2"`, 10, 0, 20, 10),
+    (`"h3"`, 20, 0, 30, 10),
+  ]))
+  write_file("b", layer_of_blocks([("1", 1, 0, 11, 10), ("2", 11, 0, 21, 10)]))
+}
+
+fn one_conflict(buildings: Int) -> CommandResult {
+  CommandResult {
+    stdout: "{buildings} buildings: 0 kept, 0 replaced, {buildings} queued\n"
+      + "new buildings: 0\nduplicate pairs: 0\ndrawn as several: 0\nconflicts: 1\n",
+  }
+}
+
+test "slivers don't queue a row, and stay in overlaps.csv" with scenarios {
+  with_tool(() => {
+    write_short_row()
+    expect run_command("a b --out o --sliver {each("10", "1000000000000000000")}")
+      == CommandResult {
+        stdout: "5 buildings: 3 kept, 2 replaced, 0 queued\n"
+          + "new buildings: 1\nduplicate pairs: 2\ndrawn as several: 0\nconflicts: 0\n",
+      }
+
+    expect run_command("a b --out plain") == one_conflict(5)
+    expect rows_in("o/overlaps.csv") == rows_in("plain/overlaps.csv")
+    expect run_command("a b --out less --sliver {each(0, 9)}") == one_conflict(5)
+    expect six_files("less") == six_files("plain")
+  })
+}
+
+test "a sliver's area isn't rounded, and one volunteer may have drawn both sides" with scenarios {
+  with_tool(() => {
+    write_file("a", layer_of_blocks([(`"h1"`, 0, 0, 10, 10), (`"h2"`, 10, 0, 20, 10)]))
+
+    // This shares 10.5 with h2.
+    write_file(
+      "spur",
+      layer_of_blocks([("1", 0, 0, 10, 10)]).replace("[10,0],", "[10,0],[13,0],[10,7],"),
+    )
+    expect run_command("a spur --out spurred --sliver 10") == one_conflict(3)
+
+    write_file("b", layer_of_blocks([("1", 0, 0, 11, 10), ("2", 10, 0, 20, 10)]))
+    expect run_command("a b --out o --sliver 10") == CommandResult {
+      stdout: "4 buildings: 2 kept, 2 replaced, 0 queued\n"
+        + "new buildings: 0\nduplicate pairs: 2\ndrawn as several: 0\nconflicts: 0\n",
+    }
+  })
+}
+
+test "a sliver between a terrace's pieces still makes it a conflict" with scenarios {
+  with_tool(() => {
+    write_file("a", layer_of_blocks([(`"terrace"`, 0, 0, 20, 10)]))
+    write_file("b", layer_of_blocks([("1", 0, 0, 11, 10), ("2", 10, 0, 20, 10)]))
+    expect run_command("a b --out o --sliver 10") == one_conflict(3)
+  })
+}
+
+test "a group is settled without the neighbor that it clips" with scenarios {
+  with_tool(() => {
+    write_file("a", layer_of_blocks([(`"terrace"`, 0, 0, 25, 10), (`"mill"`, 30, 4, 40, 14)]))
+    write_file("b", layer_of_blocks([
+      ("1", 0, 0, 8, 10),
+      ("2", 8, 0, 16, 10),
+      ("3", 16, 0, 24, 10),
+      ("4", 24, 0, 34, 10),
+    ]))
+    write_file(
+      "sheet",
+      "building,decision\nfirst/terrace,second\nsecond/1,\nsecond/2,\nsecond/3,\n"
+        + "first/mill,\nsecond/4,\n",
+    )
+    ran = run_command("a b --out o --sliver 10 --decisions sheet")
+    expect ran == CommandResult {
+      stdout: "6 buildings: 3 kept, 1 replaced, 2 queued\nnew buildings: 0\nduplicate pairs: 0\n"
+        + "drawn as several: 0\nconflicts: 1\nsettled by review: 1\nheld back: 0\n",
+    }
+
+    expect_no_work_lost(ran, "a b --sliver 10")
+  })
+}
+
+test "a decision is refused once --sliver has taken its building out of the queue" with scenarios {
+  with_tool(() => {
+    write_short_row()
+    expect run_with_sheet("building,decision\nfirst/h3,keep\n").exit_code == 0
+    expect run_command("a b --out later --sliver 10 --decisions sheet") == refusal(1, [
+      "sheet: row 2 (first/h3): the building isn't queued, so it can't have a decision",
+    ])
+  })
+}
+
+test "--sliver has to be a whole number from 0 to 10^18" with scenarios {
+  area = each(
+    "0.5",
+    "-1",
+    "1000000000000000001",
+    "99999999999999999999",
+    "10.0",
+    "1e4",
+    "1/2",
+    "ten",
+    "",
+  )
+  with_tool(() => {
+    ran = run_command("ana ben --out o --sliver={area}")
+    expect ran.exit_code == 2 and ran.stdout == "" and ran.stderr.contains("--sliver")
+    expect read_file("o/merged.geojson") is none
+  })
+}
+
+test "--help gives an example of --sliver" with scenarios {
+  with_tool(() => {
+    help = run_command("--help").stdout.words().list().join(" ")
+    expect help.contains("on a centimeter grid, --sliver 10000 is one square meter")
+  })
+}
+
 // A sketch's id, and its one property, are its position among both volunteers' sketches.
 fn layer_of(drawn: [Sketch], source: Source) -> Text {
   var features = List<Text>()
@@ -456,15 +576,17 @@ test "a run writes and prints all that the model expects" (
   village: Village,
   tenths: Tenths,
   keep: Source,
+  area: Slight,
 ) with scenarios {
+  sliver = each(0, area)
   drawn = village.sketches()
   street = sketches.street_of(drawn)
   no_marks = List.filled(drawn.size, Mark.no_row)
-  expected = street.expected_review(street.expected_outcome(tenths, keep, 0), no_marks)
+  expected = street.expected_review(street.expected_outcome(tenths, keep, sliver), no_marks)
   with_tool(() => {
     write_file("one", layer_of(drawn, :first))
     write_file("two", layer_of(drawn, :second))
-    expect run_command("one two -o o -t {tenths}/10 --keep {keep.name}")
+    expect run_command("one two -o o -t {tenths}/10 --keep {keep.name} --sliver {sliver}")
       == CommandResult { stdout: expected_summary(drawn.size, expected) }
     expect_files(drawn, expected)
   })
@@ -484,9 +606,15 @@ fn Reviewer.marks_for(self, count: Size, compared: Outcome) -> List<Mark> {
   })
 }
 
-fn expect_review_as_in_model(drawn: [Sketch], reviewer: Reviewer, tenths: Tenths, keep: Source) {
+fn expect_review_as_in_model(
+  drawn: [Sketch],
+  reviewer: Reviewer,
+  tenths: Tenths,
+  keep: Source,
+  sliver: Slight,
+) {
   street = sketches.street_of(drawn)
-  compared = street.expected_outcome(tenths, keep, 0)
+  compared = street.expected_outcome(tenths, keep, sliver)
   marks = reviewer.marks_for(drawn.size, compared)
   var listed = street.everyone().filter(at => marks[at] is not :no_row)
   if reviewer.is_bottom_up { listed.reverse() }
@@ -495,7 +623,7 @@ fn expect_review_as_in_model(drawn: [Sketch], reviewer: Reviewer, tenths: Tenths
   write_file("sheet", "building,decision\n" + rows.join(""))
   write_file("one", layer_of(drawn, :first))
   write_file("two", layer_of(drawn, :second))
-  arguments = "one two -t {tenths}/10 --keep {keep.name}"
+  arguments = "one two -t {tenths}/10 --keep {keep.name} --sliver {sliver}"
   ran = run_command("{arguments} -o o --decisions sheet")
 
   faulty = street.faulty_rows(compared, marks)
@@ -530,8 +658,10 @@ test "a run with any sheet does all that the model expects, and loses no work" (
   reviewer: Reviewer,
   tenths: Tenths,
   keep: Source,
+  area: Slight,
 ) with scenarios {
-  with_tool(() => expect_review_as_in_model(village.sketches(), reviewer, tenths, keep))
+  sliver = each(0, area)
+  with_tool(() => expect_review_as_in_model(village.sketches(), reviewer, tenths, keep, sliver))
 }
 
 // Each house overlaps the next by one lot, so the middle one has a tie between its neighbors.
@@ -543,7 +673,22 @@ test "every way to mark three houses in a row does what the model expects" with 
   var marks = [Mark.no_row; 9]
   for at in 0..row.size { marks[at] = each(Mark.all) }
   reviewer = Reviewer { marks, is_careful: false, is_bottom_up: false }
-  with_tool(() => expect_review_as_in_model(row, reviewer, 6, :first))
+  with_tool(() => expect_review_as_in_model(row, reviewer, 6, :first, 0))
+}
+
+// The third house clips the second, which is new unless the fourth is there to queue it.
+test "every way to decide both sides of a sliver does what the model expects" with scenarios {
+  houses = [
+    sketches.plain(:first, 0, lots: 2),
+    sketches.plain(:first, 2, lots: 2),
+    sketches.plain(:second, 1, lots: 1).widened(),
+    sketches.plain(:second, 3, lots: 1),
+  ]
+  row = houses[..each(3, 4)]
+  var marks = [Mark.no_row; 9]
+  for at in 0..row.size { marks[at] = each(Mark.blank, Mark.keep, Mark.drop) }
+  reviewer = Reviewer { marks, is_careful: false, is_bottom_up: false }
+  with_tool(() => expect_review_as_in_model(row, reviewer, 6, :first, 8))
 }
 
 test "no work is lost, whatever a building's id" (id: Text) with scenarios {

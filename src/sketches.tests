@@ -35,6 +35,12 @@ pub fn plain(source: Source, column: Column, lots: Lots) -> Sketch {
   Sketch { source, column, row: 0, lots, form: :plain, shakes, is_clockwise: false }
 }
 
+// Moves the right wall one unit into the next lot.
+pub fn Sketch.widened(self) -> Sketch {
+  (still, moved) = (Shake { x: 0, y: 0 }, Shake { x: 1, y: 0 })
+  Sketch { ..self, shakes: [still, moved, moved, still] }
+}
+
 // What the other volunteer drew over a sketch.
 type Tracing = unseen | retraced([Shake; 4]) | by_lot([Shake; 4])
 data Site { sketch: Sketch, tracing: Tracing }
