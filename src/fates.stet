@@ -1,10 +1,11 @@
 // Decides whether each building is kept, replaced or queued. A group of overlapping buildings is
-// settled only if all of it pairs off into matches, and is otherwise queued whole.
+// settled only if all of it pairs off into matches, and is otherwise queued whole. A sliver doesn't
+// join buildings into a group, unless both would be kept.
 import graph
 import ./layer { Building, Source }
 import ./matching { is_match }
 import ./overlaps { Overlap, are_among }
-import ./slivers { SliverArea }
+import ./slivers { SliverArea, is_sliver }
 import ./threshold { Threshold }
 
 // `pair` is the position of the match among the overlapping pairs.
@@ -82,6 +83,48 @@ spec fn is_unresolved(buildings: [Building], matches: [Size?], pair: Overlap) ->
       and matches[pair.other] is not none)
 }
 
+// The groups and the fates are those that follow from the decisions' own `joins`.
+pub spec fn follows_joins(
+  buildings: [Building],
+  pairs: [Overlap],
+  keep: Source,
+  decisions: Decisions,
+) -> Bool {
+  opaque
+  decisions.matches.size == buildings.size
+    and decisions.groups.size == buildings.size
+    and decisions.fates.size == buildings.size
+    and are_the_groups(pairs, decisions.joins, decisions.groups)
+    and every building, fate in decisions.fates {
+      (fate is :kept)
+        == (not needs_review(buildings, pairs, decisions, building)
+          and (decisions.matches[building] is none or buildings[building].source == keep))
+    }
+}
+
+// Every overlap joins, apart from slivers. One of those joins just when both of its buildings would
+// be kept in a draft where none did.
+pub spec fn are_the_joins(
+  buildings: [Building],
+  pairs: [Overlap],
+  threshold: Threshold,
+  keep: Source,
+  sliver: Int,
+  decisions: Decisions,
+) -> Bool {
+  opaque
+  any draft: Decisions {
+    follows_joins(buildings, pairs, keep, draft)
+      and draft.matches == decisions.matches
+      and every at, pair in pairs {
+        is_slight = is_sliver(buildings, pairs, threshold, sliver, at)
+        are_kept = draft.fates.get(pair.one) == :kept and draft.fates.get(pair.other) == :kept
+        draft.joins.get(at) == (not is_slight)
+          and decisions.joins.get(at) == (not is_slight or are_kept)
+      }
+  }
+}
+
 pub fn decide(
   buildings: [Building],
   pairs: [Overlap],
@@ -97,9 +140,13 @@ pub fn decide(
   }
 
   claim keeps_no_overlap(pairs, result.fates)
+  claim result.joins.size == pairs.size
+  claim are_the_joins(buildings, pairs, threshold, keep, sliver, result)
   claim are_the_groups(pairs, result.joins, result.groups)
   claim every at, pair in pairs {
-    if result.joins[at] { result.groups[pair.one] == result.groups[pair.other] }
+    if not is_sliver(buildings, pairs, threshold, sliver, at) {
+      result.joins[at] and result.groups[pair.one] == result.groups[pair.other]
+    }
   }
 
   claim every building, fate in result.fates {
@@ -112,14 +159,16 @@ pub fn decide(
   }
 
   matches = matching.find_matches(buildings, pairs, threshold)
-  joins = slivers.find_slivers(pairs, matches, sliver).map(is_sliver => not is_sliver)
+  joins = slivers.find_slivers(pairs, matches, sliver).map(is_slight => not is_slight)
   draft = decide_by_groups(buildings, pairs, matches, joins, keep)
   if not pairs.any(pair => draft.keeps_both(pair)) { return draft }
 
   // No ground may be merged twice, so a sliver between two kept buildings joins them after all.
   // That queues their groups, and keeps nothing new, so once is enough.
   more_joins = List.filled_by(pairs.size, at => joins[at] or draft.keeps_both(pairs[at]))
-  decide_by_groups(buildings, pairs, draft.matches, more_joins, keep)
+  decisions = decide_by_groups(buildings, pairs, matches, more_joins, keep)
+  proof more_joins_queue_no_less(buildings, pairs, draft, decisions)
+  decisions
 }
 
 fn Decisions.keeps_both(self, pair: Overlap) -> Bool {
@@ -129,10 +178,32 @@ fn Decisions.keeps_both(self, pair: Overlap) -> Bool {
 fn decide_by_groups(
   buildings: [Building],
   pairs: [Overlap],
-  take matches: List<Size?>,
-  take joins: List<Bool>,
+  matches: [Size?],
+  joins: [Bool],
   keep: Source,
 ) -> Decisions {
+  proved require are_among(pairs, buildings.size)
+  proved require matches.size == buildings.size, joins.size == pairs.size
+  claim result.matches == matches and result.joins == joins
+  claim result.fates.size == buildings.size and result.groups.size == buildings.size
+  claim follows_joins(buildings, pairs, keep, result)
+  claim are_the_groups(pairs, result.joins, result.groups)
+  claim every at, pair in pairs {
+    if result.joins[at] { result.groups[pair.one] == result.groups[pair.other] }
+  }
+
+  claim every building, fate in result.fates {
+    (fate is :queued) == needs_review(buildings, pairs, result, building)
+  }
+
+  claim every building, fate in result.fates {
+    match fate {
+      :kept => result.matches[building] is none or buildings[building].source == keep
+      :replaced(at) => result.matches[building] == at and buildings[building].source != keep
+      :queued => any pair in pairs { pair.involves(building) }
+    }
+  }
+
   groups = find_groups(buildings.size, pairs, joins)
 
   var unsettled = Set<Size>()
@@ -212,4 +283,43 @@ proof fn a_chain_needs_an_overlap(pairs: [Overlap], joins: [Bool], a: Int, b: In
   claim if every pair in pairs { not pair.involves(a) } {
     are_chained(pairs, joins, a, b) == (a == b)
   }
+}
+
+proof fn more_joins_break_no_chain(pairs: [Overlap], joins: [Bool], more: [Bool]) {
+  require every at, is_join in joins {
+    if is_join { more.get(at) == true }
+  }
+
+  claim every a: Int {
+    every b: Int {
+      if are_chained(pairs, joins, a, b) { are_chained(pairs, more, a, b) }
+    }
+  }
+
+  if pairs.size > 0 {
+    more_joins_break_no_chain(pairs[..pairs.size - 1], joins, more)
+  }
+}
+
+proof fn more_joins_queue_no_less(
+  buildings: [Building],
+  pairs: [Overlap],
+  draft: Decisions,
+  later: Decisions,
+) {
+  require draft.groups.size == buildings.size, later.groups.size == buildings.size
+  require are_the_groups(pairs, draft.joins, draft.groups),
+    are_the_groups(pairs, later.joins, later.groups)
+  require draft.matches == later.matches
+  require every at, is_join in draft.joins {
+    if is_join { later.joins.get(at) == true }
+  }
+
+  claim every building in 0..buildings.size {
+    if needs_review(buildings, pairs, draft, building) {
+      needs_review(buildings, pairs, later, building)
+    }
+  }
+
+  more_joins_break_no_chain(pairs, draft.joins, later.joins)
 }

@@ -73,8 +73,22 @@ pub fn compare(
       and buildings[result.pairs[each.pair].partner_of(each.building)].source == keep
   }
 
-  // Two buildings are in one group just when a chain of overlaps joins them, and each entry in the
-  // queue is one group.
+  // Slivers are only made to join where they'd be merged, and with an area of 0 there are none.
+  claim fates.are_the_joins(buildings, result.pairs, threshold, keep, sliver, result.decisions)
+  claim if sliver == 0 {
+    every at in 0..result.pairs.size { result.decisions.joins[at] }
+  }
+
+  // Whatever the area, it never parts a match, or two buildings that share more than that.
+  claim every at, pair in result.pairs {
+    if matching.is_match(buildings, result.pairs, threshold, at)
+        or not slivers.shares_at_most(pair, sliver) {
+      result.decisions.groups[pair.one] == result.decisions.groups[pair.other]
+    }
+  }
+
+  // Two buildings are in one group just when a chain of joining overlaps leads from one to the
+  // other, and each entry in the queue is one group.
   claim fates.are_the_groups(result.pairs, result.decisions.joins, result.decisions.groups)
   claim every dispute in result.queue { is_whole_group(result.decisions.groups, dispute.members) }
 

@@ -174,6 +174,7 @@ fn divide_queue(
   verdicts: [Verdict?],
 ) -> (List<Dispute>, List<Dispute>, List<List<Overlap>>) {
   proved require every building, own in pairs_of { are_pairs_of(building, review.pairs, own) }
+  proved require overlaps.are_among(review.pairs, verdicts.size)
   claim result.0
     == review.queue.filter(dispute => not can_settle(review, verdicts, dispute.members))
   claim result.1 == review.queue.filter(dispute => can_settle(review, verdicts, dispute.members))
@@ -196,11 +197,7 @@ fn divide_queue(
       continue
     }
 
-    var clashes = list_clashes(review, pairs_of, verdicts, dispute.members)
-    if clashes.is_empty() {
-      clashes = list_border_clashes(review.pairs, pairs_of, proposed, dispute.members)
-    }
-
+    clashes = list_obstacles(review, pairs_of, verdicts, proposed, dispute.members)
     if clashes.is_empty() {
       settled.push(dispute)
     } else {
@@ -215,6 +212,8 @@ fn divide_queue(
 // Returns, for each building, whether settling every group that's ready would merge it.
 fn find_proposed(review: Review, pairs_of: [List<Size>], verdicts: [Verdict?]) -> List<Bool> {
   proved require every building, own in pairs_of { are_pairs_of(building, review.pairs, own) }
+  claim result.size == verdicts.size
+  claim every building, is_in in result { is_in == is_proposed(review, verdicts, building) }
 
   var proposed = List.filled(verdicts.size, false)
   for building in review.kept { proposed[building] = true }
@@ -227,6 +226,30 @@ fn find_proposed(review: Review, pairs_of: [List<Size>], verdicts: [Verdict?]) -
   }
 
   proposed
+}
+
+// Returns the overlaps that hold back a group that's all decided. If it has its own, only those.
+fn list_obstacles(
+  review: Review,
+  pairs_of: [List<Size>],
+  verdicts: [Verdict?],
+  proposed: [Bool],
+  members: [Size],
+) -> List<Overlap> {
+  proved require every building, own in pairs_of { are_pairs_of(building, review.pairs, own) }
+  proved require overlaps.are_among(review.pairs, proposed.size), is_decided(verdicts, members)
+  proved require every building, is_in in proposed {
+    is_in == is_proposed(review, verdicts, building)
+  }
+
+  claim result.is_empty() == can_settle(review, verdicts, members)
+
+  own = list_clashes(review, pairs_of, verdicts, members)
+  if own.is_empty() {
+    list_border_clashes(review.pairs, pairs_of, proposed, members)
+  } else {
+    own
+  }
 }
 
 // Returns the overlaps within the group in which both buildings are to be kept.
@@ -268,8 +291,32 @@ fn list_border_clashes(
   proposed: [Bool],
   members: [Size],
 ) -> List<Overlap> {
+  proved require every building, own in pairs_of { are_pairs_of(building, pairs, own) }
+  claim every pair in result {
+    pairs.has(pair)
+      and (members.has(pair.one) or members.has(pair.other))
+      and proposed.get(pair.one) == true
+      and proposed.get(pair.other) == true
+  }
+
+  claim every pair in pairs {
+    if (members.has(pair.one) or members.has(pair.other))
+        and proposed.get(pair.one) == true
+        and proposed.get(pair.other) == true {
+      result.has(pair)
+    }
+  }
+
   var clashes = List<Overlap>()
-  for member in members {
+  for done, member in members {
+    invariant every pair in pairs {
+      if (members[..done].has(pair.one) or members[..done].has(pair.other))
+          and proposed.get(pair.one) == true
+          and proposed.get(pair.other) == true {
+        clashes.has(pair)
+      }
+    }
+
     for at in pairs_of[member] {
       pair = pairs[at]
       if proposed[pair.one] and proposed[pair.other] { clashes.push(pair) }
