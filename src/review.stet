@@ -268,6 +268,7 @@ fn rank(edit queue: List<Dispute>) {
 
   // A sort only gives an order if its comparison is a consistent one.
   prove is_strict_weak_order(queue, (a, b) => b.disputed.is_below(a.disputed)) by {
+    // It is consistent because any third area is above the lower of two or below the higher.
     prove every a in queue {
       every b in queue {
         every c in queue {
