@@ -23,6 +23,7 @@ and tmp/result/queue.csv holds
 
 `--threshold` sets the least score for a match, as in `3/4`, `0.75` or `75%`, and is 3/5 by default.
 `--keep second` keeps the second file's outline of two duplicates, in place of the first's.
+`--sliver AREA` stops slight overlaps from joining buildings into a group (see Slivers).
 
 ## Input
 Each file is a GeoJSON FeatureCollection of Polygons or MultiPolygons, which may have courtyards.
@@ -33,15 +34,32 @@ third feature that has none.
 ## How buildings are sorted
 Two outlines overlap if they share some area. Their *score* is that area divided by the area that
 they cover together. They *match* if they're by different volunteers, the score is at least the
-threshold, and it's higher than any other score of either outline. Overlaps join buildings into
-groups:
+threshold, and it's higher than any other score of either outline. Overlaps, apart from
+slivers, join buildings into groups:
 
 | Group | When | What happens |
 |-|-|-|
-| new | One building overlaps nothing. | It's kept. |
+| new | One building is in a group by itself. | It's kept. |
 | duplicates | Every outline has a match, and no volunteer's own outlines overlap. | Of each match, one is kept and one is replaced. |
 | split | One volunteer drew one outline, and the other several that don't overlap. Together they meet the threshold against it, and at least that share of each lies inside it. | All are queued. |
 | conflict | Anything else. | All are queued. |
+
+## Slivers
+If a row is traced a little to one side, each outline clips its neighbor, and one missed house queues
+the whole row. `--sliver AREA` prevents that. AREA is a whole number of square grid units from 0 to
+10^18, and is 0 by default. On a centimeter grid, `--sliver 10000` is one square meter.
+
+An overlap is a *sliver* if it isn't a match and its shared area is at most AREA, with no rounding,
+whoever drew the two outlines. Slivers aren't added up. A sliver doesn't join buildings into a group,
+so a building that has only slivers is new, and a match whose other overlaps are slivers is a pair of
+duplicates. If other overlaps put both of its buildings in one group, it counts there like any other.
+Scores, matches and overlaps.csv don't depend on AREA.
+
+**No two merged buildings overlap, even by a sliver.** So if both of a sliver's buildings would be
+kept, as when two new ones clip each other, it joins their groups after all, and they're queued. If a
+reviewer's decisions would merge both, each one's group is held back, if it was queued. To go on, drop
+one of the two. If the one to drop isn't queued, lower AREA below their shared area to bring it into
+the group.
 
 ## Output
 The folder has to be new or empty, and appears whole or not at all.
@@ -80,10 +98,10 @@ in any order, and other columns are ignored, so they aren't copied to the next s
 
 A group is *settled* when all its buildings are decided and no two kept ones share any area. They then
 join merged.geojson or replaced.geojson, in input order, with `review_decision`. A dropped building's
-`review_replaced_by` is the kept one that shares most area with it, the earliest if there's a tie, or
-null. Other groups stay queued whole. One that's fully decided but keeps overlapping buildings is
-*held back*, and standard error names each such pair. The summary ends with the number of groups that
-were settled and held back.
+`review_replaced_by` is the kept one of its group that shares most area with it, the earliest if
+there's a tie, or null. Other groups stay queued whole. One that's fully decided but keeps overlapping
+buildings, or would merge both sides of a sliver, is *held back*, and standard error names each such
+pair. The summary ends with the number of groups that were settled and held back.
 
 Carry on with the new decisions.csv. It lists the remaining queue, and then the settled groups with no
 rank. Leave those rows in, since each run starts again from the volunteers' files.
@@ -92,7 +110,7 @@ A faulty sheet is refused, and each faulty row is listed. The faults are:
 - broken CSV, or one of those four headings repeated, or a required one missing
 - an unknown decision, or both `first` and `second` in one group
 - a building that's in neither file, or is listed twice
-- a decision for a building that the comparison doesn't queue
+- a decision for a building that the comparison doesn't queue, as may happen after raising `--sliver`
 - an `x` or `y` that isn't the building's, as when deleting a feature has renumbered those without
   ids. A spreadsheet may round long coordinates, so import those columns as text, or clear them.
 
@@ -104,22 +122,25 @@ geometry gives for one outline or two. That it's the true area is only tested.
   other features.
 - Every two buildings that share some area are listed as an overlap, once, with that area and the
   score that follows from it. No others are, so a pair that shares no area is never a match.
-- Two outlines match just when the rule above says so, with no rounding, at the user's threshold.
-  A threshold is always above 0 and at most 1.
+- Two outlines match just when the rule above says so, with no rounding, at the user's threshold,
+  and whatever `--sliver` is. A threshold is always above 0 and at most 1.
 - Unless a reviewer drops it, a building is only replaced by its match. That match is in the merged
   layer, and is by the volunteer that `--keep` names.
-- Whatever the sheet says, no two buildings in the merged layer share any area, and one that overlaps
-  nothing is always there.
-- Two buildings are in one group just when a chain of overlaps joins them, and each entry in the
-  queue is one whole group.
-- The comparison queues a building just when its group has an overlap within one volunteer's work, or
-  one with an unmatched outline.
+- Whatever the sheet and `--sliver` say, no two buildings in the merged layer share any area, and one
+  that overlaps nothing is always there.
+- Every overlap that isn't a sliver joins its buildings, so a match is always in one group, and at 0
+  every overlap joins. A sliver joins just when both its buildings would be kept if no sliver did.
+- Two buildings are in one group just when a chain of joining overlaps leads from one to the other,
+  and each entry in the queue is one whole group.
+- The comparison queues a building just when two outlines in its group overlap, and they're by one
+  volunteer or either is unmatched.
 - Given the rows and decisions that were read from the sheet, each building is decided as the table
   above says. With no row, or no sheet, it's undecided.
-- A group leaves the queue just when all its buildings are decided and no two kept ones share any
-  area. It leaves whole, and each building goes to the layer that was decided for it.
-- What replaces a dropped building is the kept one that shares most area with it, the earliest in a
-  tie, or nothing if none shares any.
+- A group is ready when all its buildings are decided and no two kept ones share any area. It leaves
+  the queue just when it's ready, and none that it keeps overlaps one that the comparison or another
+  ready group keeps. It leaves whole, and each building goes to the layer that was decided for it.
+- What replaces a dropped building is the kept one of its group that shares most area with it, the
+  earliest in a tie, or nothing if none shares any.
 - The queue is in order of the disputed areas that were found.
 - Adding, subtracting, multiplying, dividing and comparing fractions is exact.
 - Files are only written by the library's call that saves a whole folder, which is never asked to
@@ -135,7 +156,7 @@ Only tested:
   It's compared with a slow model that cuts the map into slabs, and with clipping.
 - A group's disputed ground, whether it's a split or a conflict, and the order of ties in the queue.
 - How one feature's corners, id and properties are read, and what its line then says. So are the
-  three tables, the summary, the held-back pairs, and reading a threshold from its text.
+  three tables, the summary, the held-back pairs, and reading a threshold or AREA from its text.
 - That the merged and replaced layers are in input order.
 - How a sheet's text is read into rows and decisions, and which rows are listed as faulty.
 - That no work is lost: running again with the sheet that a run wrote gives the same six files.
@@ -146,7 +167,7 @@ Only tested:
   disk and two runs at once.
 
 A slow model of the whole comparison checks all six files and the summary, on generated sheets and
-villages with slanted walls, courtyards and buildings in two parts.
+villages with slanted walls, courtyards and buildings in two parts, with and without slivers.
 
 A town of 140,000 buildings takes about 2 seconds and 240 MB, with or without a sheet. If overlaps
 join it all into one group, as when one volunteer's imagery is a few meters out, it takes 7 seconds
