@@ -1,0 +1,52 @@
+# Reviews
+
+## 2027-01-07, of 4e5d7ef (after `--sliver`)
+**No bug was found.**
+
+### What was tried
+- 40,000 random maps against a separate model in exact fractions: slanted and shared walls,
+  courtyards, parts, ties, coordinates near 10^18, and varied thresholds, `--keep`, `--sliver` and
+  sheets. The layers, overlaps, queue and held-back pairs all agreed, and each run's own sheet gave the
+  same six files again.
+- Odd text: ids with quotes, line breaks, NULs or 3 MB of letters, deeply nested properties, numbers
+  that are nearly whole, faulty outlines, wrong options, and files or sheets that were cut short,
+  doubled or in another encoding.
+- Links, pipes, a merged layer as input, six runs into one folder at once, and kills while saving.
+- Size: 142,000 buildings took 2 to 4 seconds, and 140,000 in one group 6 to 30. A file of 330 MB took
+  2 seconds. One over 1 GiB is refused with a clear message, though README.md doesn't give that limit.
+
+### For the owner to decide
+Each of these was seen, and follows README.md or NOTES.md, but could hurt a user. The worst come
+first. A building "at 5" is a 10 by 10 square whose first corner is 5,0.
+
+1. **Lowering or forgetting `--sliver` lets `first` or `second` decide buildings that nobody looked
+   at.** The first file has `a` at 0 and `c` at 14, and the second `b` at 5 and `d` at 19. At
+   `--sliver 10` they're two groups. Write `first` beside `a`, and leave the other rows empty. Read
+   that sheet at `--sliver 9`, or with no `--sliver`: all four are settled and `d` is dropped, with no
+   warning. README.md asks for the same options, but also advises lowering AREA to free a held-back
+   group. That's safe with the sheet that the held-back run wrote, which says only `keep` and `drop`.
+   Should a sheet whose groups have changed be refused?
+2. **A stale sheet can drop the wrong building, with no warning.** With the headings `X,Y` in place of
+   `x,y`, corners aren't checked: after the first feature was deleted, `first/#1,0,0,drop` dropped the
+   building at 100. Even `x,y` misses an outline that's redrawn from the same first corner. It also
+   misses swapped files, if both outlines have the same id and first corner, and `first` then keeps the
+   other volunteer's. Is that check enough?
+3. **`--sliver` queues some buildings that its ticket calls new or duplicates** (the open question in
+   NOTES.md). The ticket's first case queues nothing, but with `--keep second`, or its files swapped,
+   it queues 3 of 5. If both volunteers draw the same row of 20 houses, each of which clips the next by
+   an area of 10, `--sliver 10` still queues all 40. May merged buildings overlap by a sliver?
+4. **A sliver can block a reviewer's decision, by the same rule.**
+   - A 3 by 3 shed lies wholly inside the other volunteer's queued house. At `--sliver 10` it's merged
+     as new. Keeping the house is then held back, and the sheet can't drop the shed.
+   - In the map of item 1, `second` settles `a` and `b`. Adding `first` for `c` and `d` on a later day
+     holds back both groups, so `b` leaves the merged layer again.
+   - Lowering AREA can also take a building out of the queue, and so make the sheet faulty. With `a`,
+     `b`, `c` and `d` at 0, 9, 17 and 22, `a` is queued at `--sliver 20`, but is new at 10.
+5. **A file that names no grid is taken on trust,** and the output gets the other file's `crs`. Should
+   that give a warning?
+6. **An empty `--out` folder loses its permissions.** A team's folder went from mode 2775 to 755.
+7. **The merged layer lacks a replaced duplicate's properties.** A `"damage": "destroyed"` that only
+   the second volunteer recorded is only in replaced.geojson.
+
+Two gaps that the owner has already accepted are as described: an input's own `review_` labels are
+dropped without warning, and one building in 10,000 parts takes 14 seconds.
