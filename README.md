@@ -115,39 +115,50 @@ A faulty sheet is refused, and each faulty row is listed. The faults are:
   ids. A spreadsheet may round long coordinates, so import those columns as text, or clear them.
 
 ## What's proved, and what's tested
-Proved, for any run that has memory enough to finish. Here an area is the one that the program's
-geometry gives for one outline or two. That it's the true area is only tested.
-- Each feature in the two files becomes one building, with a name of its own. Whatever the sheet
-  says, it has one line in just one of the three layers that are passed on to be saved. They have no
-  other features.
-- Every two buildings that share some area are listed as an overlap, once, with that area and the
-  score that follows from it. No others are, so a pair that shares no area is never a match.
-- Two outlines match just when the rule above says so, with no rounding, at the user's threshold,
-  and whatever `--sliver` is. A threshold is always above 0 and at most 1.
-- Unless a reviewer drops it, a building is only replaced by its match. That match is in the merged
-  layer, and is by the volunteer that `--keep` names.
-- Whatever the sheet and `--sliver` say, no two buildings in the merged layer share any area, and one
-  that overlaps nothing is always there.
-- Every overlap that isn't a sliver joins its buildings, so a match is always in one group, and at 0
-  every overlap joins. A sliver joins just when both its buildings would be kept if no sliver did.
-- Two buildings are in one group just when a chain of joining overlaps leads from one to the other,
-  and each entry in the queue is one whole group.
-- The comparison queues a building just when two outlines in its group overlap, and they're by one
-  volunteer or either is unmatched.
-- Given the rows and decisions that were read from the sheet, each building is decided as the table
-  above says. With no row, or no sheet, it's undecided.
-- A group is ready when all its buildings are decided and no two kept ones share any area. It leaves
-  the queue just when it's ready, and none that it keeps overlaps one that the comparison or another
-  ready group keeps. It leaves whole, and each building goes to the layer that was decided for it.
+The rules below are proved for any run that has memory enough to finish. They all share two gaps:
+- They take each area from the program's geometry. That it's the true area is only tested.
+- They start from the outlines, options and decisions as those were read, and end at which buildings
+  each layer holds. Reading them, and the text that's written, are only tested.
+
+Proved of the layers, whatever the sheet and `--sliver` say:
+- Each feature in the two files becomes one building, with a name of its own. It appears once, in the
+  merged, replaced or queued layer, and those have no other features.
+- No two merged buildings share any area, and a building that overlaps nothing is always merged.
+- Unless a reviewer drops it, a building is only replaced by its match. That match is merged, and is
+  by the volunteer that `--keep` names.
+
+Proved of the comparison:
+- Every two buildings that share some area are found as an overlap, once, with that area and its
+  score. No others are, so a pair that shares no area is never a match.
+- Two outlines match just when "How buildings are sorted" says so, with no rounding, whatever
+  `--sliver` is. The threshold is the user's, and is always above 0 and at most 1.
+- Every overlap that isn't a sliver joins its buildings into a group. So a match is always in one
+  group, and with `--sliver 0` every overlap joins.
+- A sliver joins its buildings just when the comparison would otherwise keep both. That's judged once,
+  before any sliver has joined.
+- Two buildings are in one group just when a chain of such joins leads from one to the other.
+- A group is queued, whole, just when two of its outlines overlap and are by the same volunteer, or
+  overlap while either has no match.
+- The queue puts the most disputed ground first. Measuring that ground is only tested.
+- Adding, subtracting, multiplying, dividing and comparing fractions is exact.
+
+Proved of settling:
+- If a sheet is accepted, each building is decided as the table of decisions says. With no row, or no
+  sheet, it's undecided.
+- A group is *ready* when all its buildings are decided and no two kept ones share any area. Only a
+  ready group leaves the queue. It always does, unless a building that it keeps overlaps one that's
+  kept by the comparison or by another ready group.
+- A group leaves whole, and each building goes to the layer that was decided for it.
 - What replaces a dropped building is the kept one of its group that shares most area with it, the
   earliest in a tie, or nothing if none shares any.
-- The queue is in order of the disputed areas that were found.
-- Adding, subtracting, multiplying, dividing and comparing fractions is exact.
-- Files are only written by the library's call that saves a whole folder, which is never asked to
-  replace one. Apart from `--help`, the exit code is only 0 if that call succeeded.
+
+Proved of saving:
+- Files are only written by the library's call that saves a whole folder. It may replace an empty
+  folder, but is never asked to replace one that has anything in it.
+- Apart from `--help`, the exit code is only 0 if that call succeeded.
 
 Checked on every run:
-- Each outline has a clear inside, or the run is refused. It's proved that no outline gets past this
+- Each outline has a clear inside, or the run is refused. It's proved that no outline skips this
   check, and tested that the check refuses the right ones.
 - Dividing a fraction's terms by their common factor leaves no remainder.
 
@@ -155,15 +166,17 @@ Only tested:
 - The geometry: the area of an outline, the area that two share, and that a shared wall has none.
   It's compared with a slow model that cuts the map into slabs, and with clipping.
 - A group's disputed ground, whether it's a split or a conflict, and the order of ties in the queue.
-- How one feature's corners, id and properties are read, and what its line then says. So are the
-  three tables, the summary, the held-back pairs, and reading a threshold or AREA from its text.
+- Reading: a feature's corners, id and properties, the options, and a sheet's rows and words.
+- Writing: that a feature keeps its geometry and properties, its `review_` labels, the three tables,
+  the summary, and the held-back pairs that are named.
 - That the merged and replaced layers are in input order.
-- How a sheet's text is read into rows and decisions, and which rows are listed as faulty.
+- That a stale sheet is refused, as when an `x` or `y` isn't the building's, or a decided building is
+  no longer queued, and that each faulty row is listed.
 - That no work is lost: running again with the sheet that a run wrote gives the same six files.
 - That files which name different grids are refused. A file that names none is taken on trust.
 - That a file or a sheet with nothing wrong is accepted.
 - That fractions are printed in lowest terms. No decision depends on that.
-- That the saved folder has those files, whole or not at all, despite kills, power cuts, a failing
+- That the saved folder has the six files, whole or not at all, despite kills, power cuts, a failing
   disk and two runs at once.
 
 A slow model of the whole comparison checks all six files and the summary, on generated sheets and
