@@ -50,3 +50,53 @@ first. A building "at 5" is a 10 by 10 square whose first corner is 5,0.
 
 Two gaps that the owner has already accepted are as described: an input's own `review_` labels are
 dropped without warning, and one building in 10,000 parts takes 14 seconds.
+
+## 2027-01-07, of 1a3a24b (the same code, where the review above didn't look)
+**No bug was found.**
+
+### What was tried
+- 30,000 tangled outlines on a 5 by 5 grid, with spikes, rings that touch or cross themselves,
+  courtyards and islands. A separate exact model refused the same 19,883. On 2,000 small maps of the
+  rest, it agreed with every listed shared area, disputed area and rounding.
+- Mistakes in a town of 70,000 buildings a file: coordinates in degrees, no geometries, the same file
+  twice, a file pasted into itself, a far outlier, a stray corner, and a boundary of 5,000 corners
+  traced as a building. Also round huts, 1,000 copies of one house, and 200,000 properties. None took
+  over 9 seconds.
+- Sheets with bare CRs, stray quotes, notes of several lines and odd numbers for `x`. Odd thresholds,
+  spellings of a `crs`, and properties with long numbers or half a surrogate pair.
+- Folder names that are very long or aren't UTF-8, a user's own `.partial-tree-of-` folder, a limit on
+  file size, and a full or closed standard output.
+
+### For the owner to decide
+Each of these was seen, and could be as intended, but could hurt a user. The worst come first, and
+"at 5" means what it does above.
+
+1. **`first` or `second` can drop a whole group, with no warning.** Both cases follow README.md's table
+   of decisions. Should choosing a volunteer be refused if it keeps nothing?
+   - A change of mind: the first file has `a` at 0, and the second `b` at 5. Settle them by `first`. In
+     the sheet that this run writes, change `a`'s row to `second`. The program wrote `drop` on `b`'s
+     row, so both are now dropped, and the house is in the merged layer from neither file.
+   - The first file has `a` at 0 and `c` at 9, and the second has nothing there. `second` drops both,
+     as it would if a reviewer filled it down the column.
+2. **A second `--decisions` silently replaces the first.** With the files in example/, let one sheet
+   settle the mill and another the terrace. Given both, the run exits 0, and the mill is queued and
+   undecided in the new sheet. The first sheet needn't even exist. Should the repeat be refused?
+3. **Ditto marks in a sheet that's edited as text swallow rows.** If two rows each have a lone `"` in a
+   column of notes, that's valid CSV for one long note. The decisions after the first mark, up to the
+   second, are ignored without warning, and are empty in the new sheet. Their groups stay queued.
+4. **A repeated property name refuses the file without saying where.** One building with
+   `"name":"A","name":"A"` gives only the file's name and "has a duplicate key in an object". No
+   building, key or byte is named, and the file's other faulty buildings aren't listed.
+5. **A whole detached part can be replaced without review.** The first file has `a` at 0. The second
+   has one MultiPolygon, of the same square and an 8 by 8 one at 100. They match, at 25/41, so nothing
+   at 100 is merged or queued. Should a match with a part that overlaps nothing be queued?
+6. **A third volunteer's building can pass as new on disputed ground.** Queue `a` at 0 and `b` at 5,
+   and compare that run's merged.geojson with a third file that has `c` at 2. `c` is merged as new.
+   NOTES.md offers this use, and doesn't say to settle the queue first.
+7. **Two kinds of map are slow.**
+   - If each feature is two houses from anywhere in the town, as after dissolving by owner, 5,000
+     features a file took 9 seconds, and 10,000 took 38. README.md doesn't give this case.
+   - Its 40 seconds for 140,000 buildings in one group, on a millimeter grid, is about right. Twice as
+     many took 127 seconds, and their disputed area has 4.7 million digits.
+
+One blemish: only the summary's first number has separators, as in `140,000 buildings: 70000 kept`.
