@@ -1,15 +1,7 @@
 # Notes
 
 ## Open questions about the spec
-1. May two merged buildings overlap by a sliver? Taken at its word, the `--sliver` ticket would
-   sometimes merge both of a sliver's buildings, but it doesn't lift rule 5. So the rule wins, in just
-   those cases:
-   - If the comparison would keep both, that sliver joins their groups like any other overlap, and
-     the joined group is queued. So two new buildings that clip each other are still a conflict.
-   - If settling a group would merge both, it's held back. If each is in a group that would be
-     settled, both groups are.
-
-   A yes would shorten the queue further, and leave overlaps of up to AREA in merged.geojson.
+None.
 
 ## Rules that must always hold
 1. Whatever the sheet says, every input building appears once among the kept, replaced or queued.
@@ -17,7 +9,7 @@
 3. An automatic match meets the threshold, with no rounding, and is the sole best choice for both
    outlines.
 4. A building is only replaced automatically by its match, and that match is in the merged layer.
-5. Whatever the sheet says, no two buildings in the merged layer overlap.
+5. Whatever the sheet says, no two buildings in the merged layer overlap, even by a sliver.
 6. Areas are exact, and the queue puts the most disputed ground first.
 7. A run writes all of its files or none, and never overwrites anything.
 8. A queued building leaves the queue only by a reviewer's decision, with its whole group, and ends
