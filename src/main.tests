@@ -455,6 +455,31 @@ test "a decision is refused once --sliver has taken its building out of the queu
   })
 }
 
+// One group, or at --sliver 10 two: a with b, and c with d.
+fn write_four_houses() {
+  write_file("a", layer_of_blocks([(`"a"`, 0, 0, 10, 10), (`"c"`, 14, 0, 24, 10)]))
+  write_file("b", layer_of_blocks([(`"b"`, 5, 0, 15, 10), (`"d"`, 19, 0, 29, 10)]))
+}
+
+test "first leaves another rank undecided, though the groups have joined since" with scenarios {
+  with_tool(() => {
+    write_four_houses()
+    ran = run_with_sheet(
+      "rank,kind,building,x,y,decision\n1,conflict,first/a,0,0,first\n1,conflict,second/b,5,0,\n"
+        + "2,conflict,first/c,14,0,\n2,conflict,second/d,19,0,\n"
+    )
+    expect ran
+      == CommandResult { stdout: one_conflict(4).stdout + "settled by review: 0\nheld back: 0\n" }
+    expect rows_in("o/decisions.csv") == [
+      "1,conflict,first/a,0,0,keep",
+      "1,conflict,first/c,14,0,",
+      "1,conflict,second/b,5,0,drop",
+      "1,conflict,second/d,19,0,",
+    ]
+    expect_no_work_lost(ran)
+  })
+}
+
 test "--sliver has to be a whole number from 0 to 10^18" with scenarios {
   area = each(
     "0.5",
