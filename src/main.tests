@@ -606,8 +606,8 @@ test "a run writes and prints all that the model expects" (
   sliver = each(0, area)
   drawn = village.sketches()
   street = sketches.street_of(drawn)
-  no_marks = List.filled(drawn.size, Mark.no_row)
-  expected = street.expected_review(street.expected_outcome(tenths, keep, sliver), no_marks)
+  no_rows = List.filled(drawn.size, model.Row { mark: :no_row })
+  expected = street.expected_review(street.expected_outcome(tenths, keep, sliver), no_rows)
   with_tool(() => {
     write_file("one", layer_of(drawn, :first))
     write_file("two", layer_of(drawn, :second))
@@ -619,7 +619,21 @@ test "a run writes and prints all that the model expects" (
 
 // A village has at most nine buildings. Any nine marks would seldom be a sheet without faults, so a
 // careful reviewer leaves unqueued buildings blank, and chooses just one volunteer in each group.
-data Reviewer { marks: [Mark; 9], is_careful: Bool, is_bottom_up: Bool }
+data Reviewer {
+  marks: [Mark; 9],
+  ranks: [RankCell; 9] = [RankCell.empty; 9],
+  is_careful: Bool,
+  is_bottom_up: Bool,
+}
+
+// Ways to fill in a rank. Those with the same `rank` are the same one.
+table RankCell | rank: Int | written: Str {
+  empty        | 0         | ""
+  spaces       | 0         | "  "
+  one          | 1         | "1"
+  padded       | 1         | " 1 "
+  decimal      | 2         | "1.0"
+}
 
 fn Reviewer.marks_for(self, count: Size, compared: Outcome) -> List<Mark> {
   List.filled_by(count, at => {
@@ -641,17 +655,21 @@ fn expect_review_as_in_model(
   street = sketches.street_of(drawn)
   compared = street.expected_outcome(tenths, keep, sliver)
   marks = reviewer.marks_for(drawn.size, compared)
+  rows = street.everyone().map(at => model.Row { mark: marks[at], rank: reviewer.ranks[at].rank })
   var listed = street.everyone().filter(at => marks[at] is not :no_row)
   if reviewer.is_bottom_up { listed.reverse() }
 
-  rows = listed.map(at => "{name_of(drawn, at)},{marks[at].name.replace("blank", "")}\n")
-  write_file("sheet", "building,decision\n" + rows.join(""))
+  lines = listed.map(at => {
+    "{reviewer.ranks[at].written},{name_of(drawn, at)},{marks[at].name.replace("blank", "")}\n"
+  })
+
+  write_file("sheet", "rank,building,decision\n" + lines.join(""))
   write_file("one", layer_of(drawn, :first))
   write_file("two", layer_of(drawn, :second))
   arguments = "one two -t {tenths}/10 --keep {keep.name} --sliver {sliver}"
   ran = run_command("{arguments} -o o --decisions sheet")
 
-  faulty = street.faulty_rows(compared, marks)
+  faulty = street.faulty_rows(compared, rows)
   if not faulty.is_empty() {
     expect ran.exit_code == 1 and ran.stdout == "" and read_file("o/merged.geojson") is none
     expect ran.stderr.lines().map(line => "{line.cut(')').0}") == listed.filter_map(at => {
@@ -662,7 +680,7 @@ fn expect_review_as_in_model(
     return
   }
 
-  expected = street.expected_review(compared, marks)
+  expected = street.expected_review(compared, rows)
   warnings = expected.clashes.map(((one, other)) => {
     "footprints: held back: {name_of(drawn, one)} and {name_of(drawn, other)} overlap, "
       + "but both are to be kept\n"
@@ -686,7 +704,8 @@ test "a run with any sheet does all that the model expects, and loses no work" (
   area: Slight,
 ) with scenarios {
   sliver = each(0, area)
-  with_tool(() => expect_review_as_in_model(village.sketches(), reviewer, tenths, keep, sliver))
+  ranked = Reviewer { ..reviewer, ranks: each([RankCell.empty; 9], reviewer.ranks) }
+  with_tool(() => expect_review_as_in_model(village.sketches(), ranked, tenths, keep, sliver))
 }
 
 // Each house overlaps the next by one lot, so the middle one has a tie between its neighbors.
@@ -697,7 +716,11 @@ test "every way to mark three houses in a row does what the model expects" with 
 
   var marks = [Mark.no_row; 9]
   for at in 0..row.size { marks[at] = each(Mark.all) }
-  reviewer = Reviewer { marks, is_careful: false, is_bottom_up: false }
+
+  // One of the houses has a rank to itself, or none does.
+  var ranks = [RankCell.empty; 9]
+  ranks[each(0..=row.size)] = :one
+  reviewer = Reviewer { marks, ranks, is_careful: false, is_bottom_up: false }
   with_tool(() => expect_review_as_in_model(row, reviewer, 6, :first, 0))
 }
 

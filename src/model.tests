@@ -161,6 +161,9 @@ pub fn Street.cover(edit self, under: [Int], area: Fraction) {
 // What a building's row in the sheet says, if it has one.
 pub type Mark = no_row | blank | keep | drop | first | second
 
+// `rank` stands for the text in that cell. It has nothing to do with the queue's order.
+pub data Row { mark: Mark, rank: Int = 0 }
+
 // `outcome` is where the buildings end up. `dropped` is those that the reviewer replaced, each with
 // what took its place, and `clashes` is the pairs that hold groups back.
 pub data Reviewed {
@@ -172,25 +175,26 @@ pub data Reviewed {
   clashes: List<(Int, Int)> = [],
 }
 
-// Returns the buildings whose rows are faulty. There's a mark for each building.
-pub fn Street.faulty_rows(self, compared: Outcome, marks: [Mark]) -> List<Int> {
+// Returns the buildings whose rows are faulty. `rows` has an item for each building.
+pub fn Street.faulty_rows(self, compared: Outcome, rows: [Row]) -> List<Int> {
   @everyone().filter(at => {
-    if marks[at] is :no_row | :blank { return false }
+    mark = rows[at].mark
+    if mark is :no_row | :blank { return false }
     entry = compared.queue.first_where(each => each.members.has(at)) else return true
-    said = entry.members.map(member => marks[member])
-    marks[at] is :first | :second and said.has(:first) and said.has(:second)
+    said = entry.members.map(member => rows[member].mark)
+    mark is :first | :second and said.has(:first) and said.has(:second)
   })
 }
 
-pub fn Street.expected_review(self, compared: Outcome, marks: [Mark]) -> Reviewed {
-  kept = @reviewed(compared, marks, forbidden: []).outcome.kept
+pub fn Street.expected_review(self, compared: Outcome, rows: [Row]) -> Reviewed {
+  kept = @reviewed(compared, rows, forbidden: []).outcome.kept
   merged_twice = compared.pairs.filter(pair => kept.has(pair.one) and kept.has(pair.other))
-  @reviewed(compared, marks, forbidden: merged_twice)
+  @reviewed(compared, rows, forbidden: merged_twice)
 }
 
 // Settles each group by itself, but holds back any that has a building of a `forbidden` pair.
-fn Street.reviewed(self, compared: Outcome, marks: [Mark], forbidden: [Pair]) -> Reviewed {
-  words = @everyone().map(at => @word_for(at, compared, marks))
+fn Street.reviewed(self, compared: Outcome, rows: [Row], forbidden: [Pair]) -> Reviewed {
+  words = @everyone().map(at => @word_for(at, compared, rows))
   var after = Reviewed { outcome: Outcome { ..compared, queue: [] }, words }
   for entry in compared.queue {
     kept = entry.members.filter(at => words[at] == "keep")
@@ -216,13 +220,20 @@ fn Street.reviewed(self, compared: Outcome, marks: [Mark], forbidden: [Pair]) ->
 }
 
 // What the new sheet says of a building.
-fn Street.word_for(self, at: Int, compared: Outcome, marks: [Mark]) -> Text {
-  if marks[at] is :no_row { return "" }
-  if marks[at] is :keep | :drop { return marks[at].name }
+fn Street.word_for(self, at: Int, compared: Outcome, rows: [Row]) -> Text {
+  mark = rows[at].mark
+  if mark is :no_row { return "" }
+  if mark is :keep | :drop { return mark.name }
 
-  entry = compared.queue.first_where(each => each.members.has(at)) else return ""
-  chooser = entry.members.first_where(each => marks[each] is :first | :second) else return ""
-  if marks[chooser].name == @sources[at].name { "keep" } else { "drop" }
+  said = in_reach_of(at, compared, rows).map(member => rows[member].mark)
+  side = said.first_where(each => each is :first | :second) else return ""
+  if side.name == @sources[at].name { "keep" } else { "drop" }
+}
+
+// Returns the buildings of this one's queued group that have a row with the same rank.
+fn in_reach_of(at: Int, compared: Outcome, rows: [Row]) -> List<Int> {
+  entry = compared.queue.first_where(each => each.members.has(at)) else return []
+  entry.members.filter(each => rows[each].mark is not :no_row and rows[each].rank == rows[at].rank)
 }
 
 fn Street.closest_to(self, at: Int, kept: [Int]) -> Int? {

@@ -6,7 +6,7 @@ import unicode
 pub data Sheet { rows: List<Row>, faults: List<Fault> }
 
 // The headings are row 1. An id may end in a space, so `building` is the one cell not trimmed.
-pub data Row { number: Int, building: Text, x: Text, y: Text, decision: Text }
+pub data Row { number: Int, rank: Text, building: Text, x: Text, y: Text, decision: Text }
 
 // `subject` is the row's building, or its text if it's broken.
 pub data Fault { row: Int, subject: Text = "", reason: Text }
@@ -18,6 +18,7 @@ pub fn Fault.message(self) -> Text {
 }
 
 table Heading | is_required: Bool {
+  rank        | false
   building    | true
   x           | false
   y           | false
@@ -96,13 +97,14 @@ fn read_headings(top: read Record?) -> List<Text> {
   record.cells
 }
 
-// `columns` says where each heading is. Returns none if there's nothing under any of them.
+// `columns` says where each heading is. Returns none if there's nothing under any but `rank`.
 fn Record.row(self, number: Int, columns: [Int?]) -> Row? {
   cells = columns.map(column => if column is some(at) { @cells.get(at) else "" } else { "" })
-  if cells.all(cell => is_blank(cell)) { return none }
+  if Heading.all.all(heading => heading is :rank or is_blank(cells[Int(heading)])) { return none }
 
   Row {
     number,
+    rank: unicode.trim(cells[Int(Heading.rank)]),
     building: cells[Int(Heading.building)],
     x: unicode.trim(cells[Int(Heading.x)]),
     y: unicode.trim(cells[Int(Heading.y)]),

@@ -26,6 +26,13 @@ test "x and y may be left out, and so may a row's last cells" {
   expect rows_in("building,decision") == []
 }
 
+test "a rank is text without its surrounding spaces, and a row that has only a rank is empty" {
+  filled = parse("building,decision,rank\nfirst/a,, 07\u{a0}\n,,8\nfirst/b,, \nfirst/c\n")
+  expect filled.rows.map(row => "{row.number}|{row.rank}") == ["2|07", "4|", "5|"]
+  expect filled.faults == []
+  expect parse("building,decision\nfirst/a,keep\n").rows[0].rank == ""
+}
+
 test "the headings are row 1, even below empty rows" {
   expect rows_in("\u{feff}\n,,\nbuilding,decision\nfirst/a,drop\n") == ["2|first/a|||drop"]
 }
@@ -41,8 +48,9 @@ test "each faulty heading is listed" {
     == ["row 1: the heading building is missing", "row 1: the heading decision is missing"]
   expect faults_in("building,\"decision\n")
     == [`row 1 (building,"decision): broken CSV: a quote isn't closed`]
-  for name in ["building", "x", "y", "decision"] {
-    expect faults_in("building,x,y,decision,{name}\n") == ["row 1: the heading {name} is repeated"]
+  for name in ["rank", "building", "x", "y", "decision"] {
+    expect faults_in("rank,building,x,y,decision,{name}\n")
+      == ["row 1: the heading {name} is repeated"]
   }
 }
 

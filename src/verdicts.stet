@@ -51,7 +51,7 @@ spec fn follows(
     }
 }
 
-// A row that doesn't say keep or drop follows the volunteer chosen for its group, if there's one.
+// A row that doesn't say keep or drop follows the volunteer chosen for its group and rank, if any.
 spec fn is_obeyed(
   entry: Entry,
   entries: [Entry],
@@ -63,14 +63,28 @@ spec fn is_obeyed(
   if at >= min(buildings.size, min(verdicts.size, sorting.groups.size)) { return false }
   if decision is :own(verdict) { return verdicts[at] == verdict }
 
-  group = sorting.groups[at]
-  if is_chosen(entries, sorting, group, :first) {
+  if is_reached(entry, entries, sorting, :first) {
     verdicts[at] == if buildings[at].source is :first { Verdict.keep } else { Verdict.drop }
-  } else if is_chosen(entries, sorting, group, :second) {
+  } else if is_reached(entry, entries, sorting, :second) {
     verdicts[at] == if buildings[at].source is :second { Verdict.keep } else { Verdict.drop }
   } else {
     verdicts[at] is none
   }
+}
+
+// A row that chooses this volunteer reaches the entry.
+spec fn is_reached(entry: Entry, entries: [Entry], sorting: Decisions, source: Source) -> Bool {
+  any chooser in entries {
+    chooser.decision == :side(source) and reaches(chooser, entry, sorting)
+  }
+}
+
+// The rows are in one queued group, and have the same rank on the sheet.
+spec fn reaches(chooser: Entry, entry: Entry, sorting: Decisions) -> Bool {
+  (some(from), some(at)) = (chooser.building, entry.building) else return false
+  sorting.fates.get(from) == :queued
+    and sorting.groups.get(from) == sorting.groups.get(at)
+    and chooser.row.rank == entry.row.rank
 }
 
 spec fn is_chosen(entries: [Entry], sorting: Decisions, group: Size, source: Source) -> Bool {
