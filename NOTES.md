@@ -18,6 +18,8 @@ None.
    writes the same six files.
 10. Without `--sliver`, or with 0, no overlap is a sliver.
 11. Whatever `--sliver` is, overlaps.csv is the same, and the two outlines of a match are in one group.
+12. An empty decision is only filled in by a `first` or `second` in the same group and with the same
+    rank on the sheet.
 
 ## Other rules
 - A refused run lists each faulty building of both files. The sheet is only checked once they're
@@ -55,8 +57,9 @@ None.
   Its cells are separated by commas, and its rows end in LF or CRLF.
 - A sheet's `x` and `y` are compared as numbers, so `10.0` and `1E+01` are 10. One that a spreadsheet
   has rounded is refused, and can be cleared.
-- A row with nothing but spaces under the four headings is empty, whatever its other columns hold.
-  Empty rows below the headings count in the rows' numbers, and those above them don't.
+- A row with nothing but spaces under `building`, `decision`, `x` and `y` is empty, whatever its rank
+  and its other columns hold. Empty rows below the headings count in the rows' numbers, and those
+  above them don't.
 - A row may leave off its last cells. One with a filled cell beyond the last heading is broken CSV.
 - Bytes in a sheet that aren't UTF-8 do no harm in a column that's ignored.
 - Each row of a building that's listed twice is faulty, and so is each that says `first` or `second`

@@ -89,8 +89,13 @@ new folder:
 | Decision | Means |
 |-|-|
 | `keep`, `drop` | Keep or drop this building. |
-| `first`, `second` | Among this group's rows that don't say keep or drop, keep that volunteer's buildings and drop the other's. |
-| empty | Undecided, unless another row says `first` or `second` for the group. A building with no row is always undecided. |
+| `first`, `second` | Among the rows that it reaches and that don't say keep or drop, keep that volunteer's buildings and drop the other's. |
+| empty | Undecided, unless a `first` or `second` reaches it. A building with no row is always undecided. |
+
+`first` or `second` *reaches* the rows of its group whose `rank` cell is the same as its own. So if
+two ranks have since become one group, as when `--sliver` is forgotten, a choice for one doesn't decide
+the other. The cells are compared with each other as text, without surrounding spaces, and never with
+the new run's ranks. Two empty cells are the same, and with no `rank` column all are empty.
 
 A decision may be in any letter case. Save the sheet as CSV with commas. Its rows and columns may be
 in any order, and other columns are ignored, so they aren't copied to the next sheet. `building` and
@@ -107,7 +112,7 @@ Carry on with the new decisions.csv. It lists the remaining queue, and then the 
 rank. Leave those rows in, since each run starts again from the volunteers' files.
 
 A faulty sheet is refused, and each faulty row is listed. The faults are:
-- broken CSV, or one of those four headings repeated, or a required one missing
+- broken CSV, or one of those five headings repeated, or a required one missing
 - an unknown decision, or both `first` and `second` in one group
 - a building that's in neither file, or is listed twice
 - a decision for a building that the comparison doesn't queue, as may happen after raising `--sliver`

@@ -23,6 +23,10 @@ data Entry { row: Row, building: Size?, decision: Decision? }
 // The volunteers that rows have chosen for each queued group.
 type Sides = Set<(Size, Source)>
 
+// A volunteer, for the rows of one group that have one rank. Groups may have joined since the sheet
+// was written, so only its ranks show which buildings the reviewer judged together.
+data Choice { group: Size, rank: Text, source: Source }
+
 // `verdicts` is just what the sheet says, and no row of it is broken.
 pub spec fn are_given_by(
   filled: Sheet,
@@ -108,10 +112,33 @@ pub fn from_sheet(filled: Sheet, buildings: [Building], sorting: Decisions) -> L
     fail BadSheet { faults: faults.sorted_by(fault => fault.row) }
   }
 
+  list_verdicts(entries, buildings, sorting)
+}
+
+fn list_verdicts(entries: [Entry], buildings: [Building], sorting: Decisions) -> List<Verdict?> {
+  proved require every entry in entries {
+    entry.decision is not none
+      and entry.building is some(at)
+      and entries.count(each => each.building == at) == 1
+  }
+
+  claim result.size == buildings.size and follows(entries, buildings, sorting, result)
+
+  choices = list_choices(entries, sorting)
   var verdicts = List<Verdict?>.filled(buildings.size, none)
-  for entry in entries {
+  for done, entry in entries {
+    invariant every earlier in entries[..done] {
+      is_obeyed(earlier, entries, buildings, sorting, verdicts)
+    }
+
+    invariant every at, verdict in verdicts {
+      if verdict is not none {
+        any earlier in entries { earlier.building == at }
+      }
+    }
+
     at = entry.building else panic("an unknown building is a fault")
-    verdicts[at] = verdict_on(entry, buildings[at].source, sorting.groups[at], sides)
+    verdicts[at] = verdict_on(entry, buildings[at].source, sorting.groups[at], choices)
   }
 
   verdicts
@@ -159,10 +186,33 @@ fn has_both(sides: Sides, group: Size) -> Bool {
   sides.has((group, :first)) and sides.has((group, :second))
 }
 
-fn verdict_on(entry: Entry, source: Source, group: Size, sides: Sides) -> Verdict? {
+fn list_choices(entries: [Entry], sorting: Decisions) -> Set<Choice> {
+  claim every entry in entries {
+    every source: Source {
+      if entry.building is some(at) and sorting.groups.get(at) is some(group) {
+        result.has(entry.choice(group, source)) == is_reached(entry, entries, sorting, source)
+      }
+    }
+  }
+
+  var choices = Set<Choice>()
+  for entry in entries {
+    (some(at), some(:side(source))) = (entry.building, entry.decision) else continue
+    if sorting.fates[at] is :queued { choices.add(entry.choice(sorting.groups[at], source)) }
+  }
+
+  choices
+}
+
+fn Entry.choice(self, group: Size, source: Source) -> Choice {
+  Choice { group, rank: @row.rank, source }
+}
+
+fn verdict_on(entry: Entry, source: Source, group: Size, choices: Set<Choice>) -> Verdict? {
   if entry.decision is some(:own(verdict)) { return verdict }
-  if sides.has((group, source)) { return :keep }
-  if sides.has((group, :first)) or sides.has((group, :second)) { :drop } else { none }
+
+  chosen = try Source.all.first_where(each => choices.has(entry.choice(group, each)))
+  if source == chosen { :keep } else { :drop }
 }
 
 fn list_faults(
