@@ -480,6 +480,52 @@ test "first leaves another rank undecided, though the groups have joined since" 
   })
 }
 
+fn keeps_nothing(row: Str) -> Text {
+  "sheet: {row}: the decision would keep none of the second volunteer's buildings, "
+    + "since those with this group and rank say drop, or there are none"
+}
+
+test "a change of mind on a settled group's row doesn't drop both houses" with scenarios {
+  with_tool(() => {
+    write_file("a", layer_of_blocks([(`"a"`, 0, 0, 10, 10)]))
+    write_file("b", layer_of_blocks([(`"b"`, 5, 0, 15, 10)]))
+    expect run_with_sheet(
+      "rank,kind,building,x,y,decision\n,conflict,first/a,0,0,second\n,conflict,second/b,5,0,drop\n"
+    ) == refusal(1, [keeps_nothing("row 2 (first/a)")])
+    expect read_file("o/merged.geojson") is none
+  })
+}
+
+test "a volunteer who drew nothing in a group can't be chosen for it" with scenarios {
+  with_tool(() => {
+    write_file("a", layer_of_blocks([(`"a"`, 0, 0, 10, 10), (`"c"`, 9, 0, 19, 10)]))
+    write_file("b", layer_of_blocks([(`"far"`, 100, 0, 110, 10)]))
+    expect run_with_sheet(
+      "rank,kind,building,x,y,decision\n1,conflict,first/a,0,0,second\n1,conflict,first/c,9,0,second\n"
+    ) == refusal(1, [keeps_nothing("row 2 (first/a)"), keeps_nothing("row 3 (first/c)")])
+  })
+}
+
+test "a chosen volunteer's building may say keep, and drop on every row drops a group"
+    with scenarios {
+  with_tool(() => {
+    write_four_houses()
+    write_file(
+      "sheet",
+      "rank,kind,building,x,y,decision\n,conflict,first/a,0,0,second\n,conflict,second/b,5,0,keep\n"
+        + "1,conflict,first/c,14,0,drop\n1,conflict,second/d,19,0,drop\n",
+    )
+    ran = run_command("a b --out o --sliver 10 --decisions sheet")
+    expect ran == CommandResult {
+      stdout: "4 buildings: 1 kept, 3 replaced, 0 queued\nnew buildings: 0\nduplicate pairs: 0\n"
+        + "drawn as several: 0\nconflicts: 0\nsettled by review: 2\nheld back: 0\n",
+    }
+
+    expect ids_in("o/merged.geojson") == ["second/b"]
+    expect_no_work_lost(ran, "a b --sliver 10")
+  })
+}
+
 test "--sliver has to be a whole number from 0 to 10^18" with scenarios {
   area = each(
     "0.5",
