@@ -9,7 +9,7 @@ import ./layer { Building, Layer, Source }
 import ./overlaps { share_ground }
 import ./report
 import ./review { Review }
-import ./settlement { Verdict }
+import ./settlement { Settlement, Verdict }
 import ./sheet
 import ./slivers { SliverArea }
 import ./threshold { Threshold }
@@ -125,6 +125,16 @@ fn run(options: Options) {
     }
   }
 
+  // A group that's settled with first or second has a building of that volunteer's in the merged
+  // layer.
+  claim before report.files(buildings, _, outcome, _) {
+    any read_verdicts(filled, _, _) returned _ {
+      if filled is some(file) {
+        sheet.parse(file.contents) returns rows and merges_the_chosen(rows, buildings, outcome)
+      }
+    }
+  }
+
   claim if succeeds { save returned _ }
 
   var problems = List<Text>()
@@ -147,6 +157,20 @@ fn run(options: Options) {
   print_messages(report.held_back_warnings(buildings, outcome))
   Console.print(report.summary(buildings, compared, outcome))
   if filled is not none { Console.print(report.review_summary(outcome)) }
+}
+
+spec fn merges_the_chosen(filled: sheet.Sheet, buildings: [Building], outcome: Settlement) -> Bool {
+  every group in outcome.settled {
+    every member in group.members {
+      every source: Source {
+        if verdicts.chooses(filled, buildings, member, source) {
+          any at, building in buildings {
+            building.source == source and group.members.has(at) and outcome.kept.has(at)
+          }
+        }
+      }
+    }
+  }
 }
 
 // Returns none if the file has problems, which it adds to the list.
@@ -183,6 +207,7 @@ fn read_verdicts(filled: SheetFile?, buildings: [Building], compared: Review) ->
   claim if succeeds and filled is some(file) {
     sheet.parse(file.contents) returns rows
       and verdicts.are_given_by(rows, buildings, compared.decisions, result)
+      and verdicts.keep_the_chosen(rows, buildings, compared.decisions.groups, result)
   }
 
   file = filled else return List<Verdict?>.filled(buildings.size, none)

@@ -181,8 +181,14 @@ pub fn Street.faulty_rows(self, compared: Outcome, rows: [Row]) -> List<Int> {
     mark = rows[at].mark
     if mark is :no_row | :blank { return false }
     entry = compared.queue.first_where(each => each.members.has(at)) else return true
+    if mark is :keep | :drop { return false }
+
     said = entry.members.map(member => rows[member].mark)
-    mark is :first | :second and said.has(:first) and said.has(:second)
+    if said.has(:first) and said.has(:second) { return true }
+
+    not in_reach_of(at, compared, rows).any(each => {
+      @sources[each].name == mark.name and @word_for(each, compared, rows) == "keep"
+    })
   })
 }
 

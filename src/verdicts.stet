@@ -40,6 +40,35 @@ pub spec fn are_given_by(
     and follows(list_entries(filled.rows, buildings), buildings, sorting, verdicts)
 }
 
+// A row of the sheet chooses this volunteer, beside the building at this position.
+pub spec fn chooses(filled: Sheet, buildings: [Building], at: Size, source: Source) -> Bool {
+  opaque
+  list_entries(filled.rows, buildings) returns _
+    and any entry in list_entries(filled.rows, buildings) {
+      entry.building == at and entry.decision == :side(source)
+    }
+}
+
+// Wherever the sheet chooses a volunteer, a building of theirs in that group is to be kept.
+pub spec fn keep_the_chosen(
+  filled: Sheet,
+  buildings: [Building],
+  groups: [Size],
+  verdicts: [Verdict?],
+) -> Bool {
+  every at: Size {
+    every source: Source {
+      if chooses(filled, buildings, at, source) {
+        any kept, building in buildings {
+          building.source == source
+            and groups.get(kept) == groups.get(at)
+            and verdicts.get(kept) is some(some(:keep))
+        }
+      }
+    }
+  }
+}
+
 // Each row is obeyed, and a building with no row is undecided.
 spec fn follows(
   entries: [Entry],
@@ -104,6 +133,7 @@ spec fn is_chosen(entries: [Entry], sorting: Decisions, group: Size, source: Sou
 pub fn from_sheet(filled: Sheet, buildings: [Building], sorting: Decisions) -> List<Verdict?> {
   claim if succeeds { result.size == buildings.size }
   claim if succeeds { are_given_by(filled, buildings, sorting, result) }
+  claim if succeeds { keep_the_chosen(filled, buildings, sorting.groups, result) }
 
   entries = list_entries(filled.rows, buildings)
   sides = list_sides(entries, sorting)
