@@ -20,6 +20,8 @@ None.
 11. Whatever `--sliver` is, overlaps.csv is the same, and the two outlines of a match are in one group.
 12. An empty decision is only filled in by a `first` or `second` in the same group and with the same
     rank on the sheet.
+13. A group that's settled with `first` or `second` has at least one of that volunteer's buildings in
+    the merged layer.
 
 ## Other rules
 - A refused run lists each faulty building of both files. The sheet is only checked once they're

@@ -113,7 +113,10 @@ rank. Leave those rows in, since each run starts again from the volunteers' file
 
 A faulty sheet is refused, and each faulty row is listed. The faults are:
 - broken CSV, or one of those five headings repeated, or a required one missing
-- an unknown decision, or both `first` and `second` in one group
+- an unknown decision, or both `first` and `second` in one group, whatever their ranks
+- a `first` or `second` that would keep none of that volunteer's buildings among the rows that it
+  reaches. To change your mind about a group, clear its other rows too. To drop a whole group, write
+  `drop` on every row.
 - a building that's in neither file, or is listed twice
 - a decision for a building that the comparison doesn't queue, as may happen after raising `--sliver`
 - an `x` or `y` that isn't the building's, as when deleting a feature has renumbered those without

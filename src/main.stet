@@ -150,6 +150,14 @@ fn run(options: Options) {
   buildings = a.buildings + b.buildings
   compared = review.compare(buildings, options.threshold, options.keep, options.sliver)
   outcome = settlement.settle(compared, read_verdicts(filled, buildings, compared))
+  prove every rows: sheet.Sheet {
+    if verdicts.keep_the_chosen(rows, buildings, compared.decisions.groups, outcome.verdicts) {
+      merges_the_chosen(rows, buildings, outcome)
+    }
+  } by {
+    chosen_are_merged(rows, buildings, compared.decisions.groups, outcome)
+  }
+
   save(options.out.path(), report.files(buildings, compared, outcome, crs)) catch e {
     fail Failure.write_failed("can't save {options.out.text()}: {e}")
   }
@@ -160,6 +168,7 @@ fn run(options: Options) {
 }
 
 spec fn merges_the_chosen(filled: sheet.Sheet, buildings: [Building], outcome: Settlement) -> Bool {
+  opaque
   every group in outcome.settled {
     every member in group.members {
       every source: Source {
@@ -241,4 +250,21 @@ fn complain(exit_code: u8, messages: [Text]) -> u8 {
 
 fn print_messages(messages: [Text]) {
   for message in messages { Log.line("footprints: {system.unquoted_line(message)}") }
+}
+
+proof fn chosen_are_merged(
+  filled: sheet.Sheet,
+  buildings: [Building],
+  groups: [Size],
+  outcome: Settlement,
+) {
+  require verdicts.keep_the_chosen(filled, buildings, groups, outcome.verdicts)
+  require every group in outcome.settled { review.is_whole_group(groups, group.members) }
+  require every group in outcome.settled {
+    every at, verdict in outcome.verdicts {
+      if group.members.has(at) and verdict == :keep { outcome.kept.has(at) }
+    }
+  }
+
+  claim merges_the_chosen(filled, buildings, outcome)
 }

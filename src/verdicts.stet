@@ -56,6 +56,7 @@ pub spec fn keep_the_chosen(
   groups: [Size],
   verdicts: [Verdict?],
 ) -> Bool {
+  opaque
   every at: Size {
     every source: Source {
       if chooses(filled, buildings, at, source) {
@@ -126,6 +127,23 @@ spec fn is_chosen(entries: [Entry], sorting: Decisions, group: Size, source: Sou
       and entry.building is some(at)
       and sorting.groups.get(at) == group
       and sorting.fates.get(at) == :queued
+  }
+}
+
+// Among the rows of the choice's group and rank, one of that volunteer's doesn't say drop.
+spec fn would_keep_one(
+  choice: Choice,
+  entries: [Entry],
+  buildings: [Building],
+  groups: [Size],
+) -> Bool {
+  any entry in entries {
+    entry.building is some(at)
+      and at < buildings.size
+      and buildings[at].source == choice.source
+      and groups.get(at) == choice.group
+      and entry.row.rank == choice.rank
+      and entry.decision != :own(:drop)
   }
 }
 
@@ -234,6 +252,19 @@ fn list_choices(entries: [Entry], sorting: Decisions) -> Set<Choice> {
   choices
 }
 
+// Returns the choices that would keep a building, whether or not any row makes them.
+fn list_sound_choices(entries: [Entry], buildings: [Building], groups: [Size]) -> Set<Choice> {
+  claim every choice in result { would_keep_one(choice, entries, buildings, groups) }
+
+  var choices = Set<Choice>()
+  for entry in entries {
+    at = entry.building else continue
+    if entry.decision != :own(:drop) { choices.add(entry.choice(groups[at], buildings[at].source)) }
+  }
+
+  choices
+}
+
 fn Entry.choice(self, group: Size, source: Source) -> Choice {
   Choice { group, rank: @row.rank, source }
 }
@@ -262,6 +293,16 @@ fn list_faults(
     }
   }
 
+  claim if result.is_empty() {
+    every entry in entries {
+      if entry.building is some(at) and entry.decision is some(:side(source)) {
+        choice = entry.choice(sorting.groups[at], source)
+        sorting.fates.get(at) == :queued
+          and would_keep_one(choice, entries, buildings, sorting.groups)
+      }
+    }
+  }
+
   var times_listed = List.filled(buildings.size, 0)
   for done, entry in entries {
     invariant every at, times in times_listed {
@@ -271,7 +312,14 @@ fn list_faults(
     if entry.building is some(at) { times_listed[at] += 1 }
   }
 
-  entries.flat_map(entry => entry.faults(buildings, sorting, sides, times_listed))
+  prove every entry in entries {
+    if entry.building is some(at) and at < times_listed.size {
+      1 <= entries.count(each => each.building == at) <= times_listed[at]
+    }
+  }
+
+  sound_choices = list_sound_choices(entries, buildings, sorting.groups)
+  entries.flat_map(entry => entry.faults(buildings, sorting, sides, sound_choices, times_listed))
 }
 
 fn Entry.faults(
@@ -279,15 +327,23 @@ fn Entry.faults(
   buildings: [Building],
   sorting: Decisions,
   sides: Sides,
+  sound_choices: Set<Choice>,
   times_listed: [Int],
 ) -> List<Fault> {
   claim if result.is_empty() {
     @decision is not none
       and @building is some(at)
+      and at < times_listed.size
       and times_listed[at] <= 1
       and if @decision is some(:side(_)) {
         at < sorting.groups.size and not has_both(sides, sorting.groups[at])
       }
+  }
+
+  claim if result.is_empty() and @building is some(at) and @decision is some(:side(source)) {
+    sorting.fates.get(at) == :queued
+      and sorting.groups.get(at) is some(group)
+      and sound_choices.has(@choice(group, source))
   }
 
   var faults = List<Fault>()
@@ -299,10 +355,15 @@ fn Entry.faults(
   if times_listed[at] > 1 { faults.push(@fault("the building is listed more than once")) }
   if @decision != :blank and sorting.fates[at] is not :queued {
     faults.push(@fault("the building isn't queued, so it can't have a decision"))
-  }
-
-  if @decision is some(:side(_)) and has_both(sides, sorting.groups[at]) {
-    faults.push(@fault("the building's group has both first and second"))
+  } else if @decision is some(:side(source)) {
+    group = sorting.groups[at]
+    if has_both(sides, group) {
+      faults.push(@fault("the building's group has both first and second"))
+    } else if not sound_choices.has(@choice(group, source)) {
+      reason = "the decision would keep none of the {source.name} volunteer's buildings, "
+        + "since those with this group and rank say drop, or there are none"
+      faults.push(@fault(reason))
+    }
   }
 
   corner = buildings[at].outline.first_corner

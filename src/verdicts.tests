@@ -17,7 +17,7 @@ fn town() -> List<Building> {
 }
 
 fn verdicts_from(rows: [Str], buildings: [Building] = town()) -> List<Text> {
-  filled = sheet.parse("building,decision,x,y\n" + rows.join("\n"))
+  filled = sheet.parse("building,decision,x,y,rank\n" + rows.join("\n"))
   sorting = review.compare(buildings, threshold.usual, :first).decisions
   var decided = List<Text>()
   for at, verdict in from_sheet(filled, buildings, sorting) {
@@ -40,13 +40,38 @@ test "keep and drop are for one building, in any letter case" {
 test "first and second are for the group's rows that don't say keep or drop" {
   expect verdicts_from(["second/0-10,", "first/0-20,Second", "second/10-20,second", "first/30-40,"])
     == ["drop first/0-20", "keep second/0-10", "keep second/10-20"]
-  expect verdicts_from(["second/0-10,first", "first/0-20,drop", "second/10-20,keep"])
+  expect verdicts_from(["second/0-10,first", "first/0-20,", "second/10-20,keep"])
+    == ["keep first/0-20", "drop second/0-10", "keep second/10-20"]
+  expect verdicts_from(["first/0-20,second", "second/0-10,drop", "second/10-20,"])
     == ["drop first/0-20", "drop second/0-10", "keep second/10-20"]
 }
 
 test "a building with no row is undecided, and groups may choose differently" {
-  expect verdicts_from(["first/0-20,first", "first/30-40,second"])
-    == ["keep first/0-20", "drop first/30-40"]
+  expect verdicts_from(["first/0-20,first", "second/35-45,second"])
+    == ["keep first/0-20", "keep second/35-45"]
+}
+
+test "a choice is faulty if the volunteer's buildings say drop, or have no row" {
+  reason = "volunteer's buildings, since those with this group and rank say drop, or there are none"
+  expect faults_in(["second/0-10,first", "first/0-20,drop", "second/10-20,keep"])
+    == ["row 2 (second/0-10): the decision would keep none of the first {reason}"]
+  expect faults_in(["first/0-20,first", "first/30-40,second"])
+    == ["row 3 (first/30-40): the decision would keep none of the second {reason}"]
+}
+
+test "a choice has to keep a building of its own group and rank" {
+  expect faults_in(["first/30-40,second,,,1", "second/35-45,keep,,,1"]) == []
+  expect faults_in([
+    "first/30-40,second,,,1",
+    each("second/35-45,keep,,,2", "second/0-10,keep,,,1"),
+  ]) == faults_in(["first/30-40,second"])
+}
+
+test "first and second in one group are faulty, whatever their ranks" {
+  expect faults_in(["first/30-40,first,,,1", "second/35-45,second,,,2"]) == [
+    "row 2 (first/30-40): the building's group has both first and second",
+    "row 3 (second/35-45): the building's group has both first and second",
+  ]
 }
 
 test "every faulty row is listed, in order" {
