@@ -526,6 +526,35 @@ test "a chosen volunteer's building may say keep, and drop on every row drops a 
   })
 }
 
+test "a second sheet is refused, and doesn't replace the first" with scenarios {
+  with_tool(() => {
+    write_four_houses()
+    write_file("one", "building,decision\nfirst/a,keep\nsecond/b,drop\n")
+    write_file("two", "building,decision\nfirst/c,keep\nsecond/d,drop\n")
+    expect run_command("a b --out o --sliver 10 --decisions one --decisions two")
+      == refusal(2, ["--decisions was given twice (see --help)"])
+    expect read_file("o/merged.geojson") is none
+  })
+}
+
+test "no option may be given twice, in any spelling, even with the same value" with scenarios {
+  (name, other_name, value) = each(
+    ("--out", "-o", "o"),
+    ("--threshold", "-t", "3/5"),
+    ("--keep", "--keep", "first"),
+    ("--sliver", "--sliver", "0"),
+    ("--decisions", "--decisions", "sheet"),
+  )
+  spellings = ["{name} {value}", "{name}={value}", "{other_name} {value}"]
+  twice = "{each(spellings)} ben {each(spellings)}"
+  with_tool(() => {
+    write_file("sheet", "building,decision\n")
+    expect run_command(if name == "--out" { "ana {twice}" } else { "ana {twice} -o o" })
+      == refusal(2, ["{name} was given twice (see --help)"])
+    expect read_file("o/merged.geojson") is none
+  })
+}
+
 test "--sliver has to be a whole number from 0 to 10^18" with scenarios {
   area = each(
     "0.5",
