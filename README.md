@@ -24,6 +24,7 @@ and tmp/result/queue.csv holds
 `--threshold` sets the least score for a match, as in `3/4`, `0.75` or `75%`, and is 3/5 by default.
 `--keep second` keeps the second file's outline of two duplicates, in place of the first's.
 `--sliver AREA` stops slight overlaps from joining buildings into a group (see Slivers).
+An option that takes a value is refused if it's given twice.
 
 ## Input
 Each file is a GeoJSON FeatureCollection of Polygons or MultiPolygons, which may have courtyards.

@@ -53,7 +53,7 @@ fn main() -> u8 {
   // Apart from --help, success means that a run finished, and so that its folder was saved.
   claim if result == 0 { run returned _ or cli.report returned 0 }
 
-  options = cli.read<Options>("footprints") catch e { return cli.report(e) }
+  options = cli.read<Options>("footprints", reject_repeats: true) catch e { return cli.report(e) }
   run(options) catch failure {
     return match failure {
       :bad_input(problems) => complain(1, problems)
