@@ -353,6 +353,17 @@ test "a sheet is refused once a deleted feature has renumbered its building" wit
   })
 }
 
+test "a stale sheet is refused though its headings are X and Y" with scenarios {
+  with_tool(() => {
+    write_file("a", layer_of_blocks([("null", 100, 0, 110, 10)]))
+    write_file("b", layer_of_blocks([(`"b"`, 105, 0, 115, 10)]))
+    expect run_with_sheet("building,X,Y,decision\nfirst/#1,0,0,drop\nsecond/b,105,0,keep\n")
+      == refusal(1, [
+        "sheet: row 2 (first/#1): x and y don't fit the building, which starts at 100,0",
+      ])
+  })
+}
+
 test "a sheet that can't be read exits 2, even if a layer is faulty" with scenarios {
   with_tool(() => {
     write_file("cut", "[")
@@ -476,6 +487,24 @@ test "first leaves another rank undecided, though the groups have joined since" 
       "1,conflict,second/b,5,0,drop",
       "1,conflict,second/d,19,0,",
     ]
+    expect_no_work_lost(ran)
+  })
+}
+
+test "a choice for each rank settles a joined group, however the headings are spelled"
+    with scenarios {
+  with_tool(() => {
+    write_four_houses()
+    ran = run_with_sheet(
+      " Rank ,Kind,BUILDING,X, y,Decision\n7,conflict,first/a,0,0,first\n 7 ,conflict,second/b,5,0,\n"
+        + "8,,,,,\n9,conflict,first/c,14,0,\n9,conflict,second/d,19,0,first\n"
+    )
+    expect ran == CommandResult {
+      stdout: "4 buildings: 2 kept, 2 replaced, 0 queued\nnew buildings: 0\nduplicate pairs: 0\n"
+        + "drawn as several: 0\nconflicts: 0\nsettled by review: 1\nheld back: 0\n",
+    }
+
+    expect ids_in("o/merged.geojson") == ["first/a", "first/c"]
     expect_no_work_lost(ran)
   })
 }
