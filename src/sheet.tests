@@ -78,3 +78,37 @@ test "a row may be longer than the library's usual limit" {
   name = "first/" + "a".repeat(1 << 20)
   expect parse("building,decision\n{name},keep\n").rows.map(row => row.building.size) == [name.size]
 }
+
+// A way to write a heading. `capitals` has an item for each letter of the longest.
+data Spelling { before: Padding, capitals: [Bool; 8], after: Padding }
+
+table Padding | written: Str {
+  nothing     | ""
+  spaces      | "  "
+  tab         | "\t"
+  no_break    | "\u{a0}"
+}
+
+fn Spelling.of(self, heading: Heading) -> Text {
+  var word = ""
+  for at, letter in heading.name.char_list() {
+    word.push_char(if @capitals[at] { letter.upper_ascii() } else { letter })
+  }
+
+  "{@before.written}{word}{@after.written}"
+}
+
+fn headings_in(spellings: [Spelling]) -> Text {
+  Heading.all.map(heading => spellings[Int(heading)].of(heading)).join(",")
+}
+
+test "every column is read however it's headed, and a name stays exact" (spellings: [Spelling; 5]) {
+  expect parse("{headings_in(spellings)}\nA,First/Mill ,1,2,keep\n").rows
+    == [Row { number: 2, rank: "A", building: "First/Mill ", x: "1", y: "2", decision: "keep" }]
+}
+
+test "a heading is repeated however it's spelled" (spellings: [Spelling; 5], again: Spelling) {
+  heading = each(Heading.all)
+  expect faults_in("{headings_in(spellings)},{again.of(heading)}\n")
+    == ["row 1: the heading {heading.name} is repeated"]
+}
