@@ -55,7 +55,7 @@ None.
   a new folder wouldn't have, such as a group's right to write.
 - If the summary can't be printed, the exit code isn't 0, but the folder has been saved.
 - An outline's first corner is the first position of its first ring, as the file has it.
-- A sheet's headings and building names have to be spelled exactly, spaces and letter case included.
+- A sheet's building names have to be spelled exactly, spaces and letter case included.
   Its cells are separated by commas, and its rows end in LF or CRLF.
 - A sheet's `x` and `y` are compared as numbers, so `10.0` and `1E+01` are 10. One that a spreadsheet
   has rounded is refused, and can be cleared.

@@ -100,7 +100,11 @@ the new run's ranks. Two empty cells are the same, and with no `rank` column all
 
 A decision may be in any letter case. Save the sheet as CSV with commas. Its rows and columns may be
 in any order, and other columns are ignored, so they aren't copied to the next sheet. `building` and
-`decision` are required, and `x` and `y` are checked if they're filled in.
+`decision` are required, and `rank`, `x` and `y` are optional. Those five headings may be in any letter
+case, with spaces around them.
+
+`x` and `y` are checked if they're filled in. That check sees only the first corner, so it can miss a
+redrawn outline or swapped files.
 
 A group is *settled* when all its buildings are decided and no two kept ones share any area. They then
 join merged.geojson or replaced.geojson, in input order, with `review_decision`. A dropped building's
@@ -113,7 +117,7 @@ Carry on with the new decisions.csv. It lists the remaining queue, and then the 
 rank. Leave those rows in, since each run starts again from the volunteers' files.
 
 A faulty sheet is refused, and each faulty row is listed. The faults are:
-- broken CSV, or one of those five headings repeated, or a required one missing
+- broken CSV, or one of those five headings repeated, however it's spelled, or a required one missing
 - an unknown decision, or both `first` and `second` in one group, whatever their ranks
 - a `first` or `second` that would keep none of that volunteer's buildings among the rows that it
   reaches. To change your mind about a group, clear its other rows too. To drop a whole group, write

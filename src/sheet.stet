@@ -83,9 +83,10 @@ fn read_headings(top: read Record?) -> List<Text> {
     fail BadSheet { faults: [record.fault(1, "{flaw.message()}")] }
   }
 
+  headings = record.cells.map(cell => unicode.trim(cell).lower_ascii())
   var faults = List<Fault>()
   for heading in Heading.all {
-    count = record.cells.count(cell => cell == heading.name)
+    count = headings.count(each => each == heading.name)
     if count > 1 {
       faults.push(Fault { row: 1, reason: "the heading {heading.name} is repeated" })
     } else if count == 0 and heading.is_required {
@@ -94,7 +95,7 @@ fn read_headings(top: read Record?) -> List<Text> {
   }
 
   if not faults.is_empty() { fail BadSheet { faults } }
-  record.cells
+  headings
 }
 
 // `columns` says where each heading is. Returns none if there's nothing under any but `rank`.
