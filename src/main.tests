@@ -85,6 +85,19 @@ test "the problems of both files are listed, and nothing is written" with scenar
   })
 }
 
+test "a repeated property is listed with its building, beside the other faults" with scenarios {
+  with_tool(() => {
+    blocks =
+      layer_of_blocks([(`"a"`, 0, 0, 10, 10), (`"depot"`, 50, 0, 60, 10), (`"flat"`, 70, 0, 80, 0)])
+    write_file("a", blocks.replace(`"depot",`, `"depot","properties":{"name":"A","name":"A"},`))
+    expect run_command("a ben -o o") == refusal(1, [
+      `a: building depot: has a duplicate key in an object: "name"`,
+      "a: building flat: the outline encloses no ground",
+    ])
+    expect read_file("o/merged.geojson") is none
+  })
+}
+
 test "files on different grids are refused, and one file's grid is passed on" with scenarios {
   with_tool(() => {
     write_file("north", empty_layer(`{"name":"north"}`))
