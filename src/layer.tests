@@ -1,4 +1,5 @@
 const triangle = "[[0,0],[3,0],[0,3],[0,0]]"
+const repeats = "has a duplicate key in an object:"
 
 fn collection(features: [Text]) -> Text {
   `{"type":"FeatureCollection","features":[` + features.join(",") + "]}"
@@ -80,6 +81,43 @@ test "a crs that differs from an earlier one is pointed out" {
     feature(`"crs":null,`, "[{triangle}]"),
     feature(`"crs":{"name":"south"},`, "[{triangle}]"),
   ])) == [`"features[2].crs": must name the same grid as the rest of the file`]
+}
+
+// Gives each marked object of the JSON a key of its own, twice. Returns the JSON and those keys.
+fn with_repeats(written: Str, marks: [Bool], stem: Str) -> (Text, List<Text>) {
+  var text = "", keys = List<Text>()
+  for at, piece in written.split('{').list()[1..] {
+    text.push('{')
+    if marks[at] {
+      key = json.quote("{stem}{at}")
+      text.add("{key}:1,{key}:1,")
+      keys.push(key)
+    }
+
+    text.add(piece)
+  }
+
+  (text, keys)
+}
+
+test "a key that's repeated in any object is named, with its building if it has one" (
+  outside: [Bool; 3],
+  inside: [[Bool; 5]; 3],
+  stem: Text,
+) {
+  frame = `{"type":"FeatureCollection","about":{"features":[{"n":1}]},"features":[`
+  (opening, outer_keys) = with_repeats(frame, outside, stem)
+  var features = List<Text>(), expected = List<Text>()
+  if not outer_keys.is_empty() { expected.push("{repeats} {outer_keys.join(", ")}") }
+
+  for id, marks in inside {
+    members = "\"id\":{id}," + `"properties":{"visits":[[{"by":"ana"}]]},"extra":{"n":1},`
+    (written, keys) = with_repeats(feature(members, "[{triangle}]"), marks, stem)
+    features.push(written)
+    if not keys.is_empty() { expected.push("building {id}: {repeats} {keys.join(", ")}") }
+  }
+
+  expect problems_in(opening + features.join(",") + "]}") == expected
 }
 
 test "a damaged file is read whole or refused with a reason" (position: u16, new_byte: u8?) {
