@@ -33,6 +33,8 @@ None.
   the two coordinates is passed on, and not used.
 - Two buildings in one file can't have the same id, and `7` is the same as `"7"`. An id such as
   `"#3"` also clashes with a third feature that has none.
+- A feature that repeats `id` is listed by the last one, or by its place if that's no string or
+  number. JSON that's nested over 10,000 deep is passed on unread, so a repeated key isn't seen there.
 - A `crs` member may be on a collection, a feature or a geometry, and the first is copied to the top
   of the layers. If any two name different grids, in one file or in both, the run is refused.
   `EPSG:32737` and `urn:ogc:def:crs:EPSG::32737` are one grid, and other names have to be the same.

@@ -32,6 +32,9 @@ Coordinates are whole numbers from -10^18 to 10^18, on the same flat grid, such 
 and north. A building is named by its file and its `id`, as in `first/mill`, or `second/#3` for a
 third feature that has none.
 
+A feature that has a repeated key anywhere inside it is listed as a faulty building, with that key. A
+repeated key outside the features refuses the file too.
+
 ## How buildings are sorted
 Two outlines overlap if they share some area. Their *score* is that area divided by the area that
 they cover together. They *match* if they're by different volunteers, the score is at least the

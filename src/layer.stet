@@ -3,6 +3,15 @@ import json
 import ./crs { read_crs }
 import ./grid { Point, max_coordinate }
 import ./outline { Outline, Polygon }
+import ./repeated_keys { describe_repeats }
+
+// The parser can't say where a key is repeated, so that's left to this module. The depth is the
+// most that the parser reads, and anything deeper is passed on unread.
+const json_options = json.Options {
+  allow_duplicates: true,
+  max_depth: 10_000,
+  keep_deeper_raw: true,
+}
 
 // Which of the two files a building came from.
 pub type Source = first | second
@@ -33,10 +42,12 @@ pub proof fn names_tell_buildings_apart(one: Building, other: Building) {
 // Every faulty feature is listed, so that they can all be mended before the next run.
 pub data BadLayer { problems: List<Text> }
 
-// `buildings` has one building for each feature in the file, and no two have the same id.
+// `buildings` has one building for each feature in the file, and no two have the same id. No key
+// in the file is repeated.
 pub spec fn are_read_from(contents: [u8], source: Source, buildings: [Building]) -> Bool {
   opaque
-  json.parse(contents) returns document
+  json.parse_with(contents, json_options) returns document
+    and has_no_repeats(document.root(), except: "features")
     and document.root().at("features").items() returns items
     and items.list() returns _
     and are_made_from(items.list(), source, buildings)
@@ -44,8 +55,14 @@ pub spec fn are_read_from(contents: [u8], source: Source, buildings: [Building])
 
 spec fn are_made_from(features: [json.Node], source: Source, buildings: [Building]) -> Bool {
   buildings.size == features.size and have_own_ids(buildings) and every at, building in buildings {
-    building.source == source and building.is_made_from(features[at])
+    building.source == source
+      and building.is_made_from(features[at])
+      and has_no_repeats(features[at], except: none)
   }
+}
+
+spec fn has_no_repeats(value: json.Node, except: Str?) -> Bool {
+  describe_repeats(value, except) returns _ and describe_repeats(value, except) is none
 }
 
 spec fn Building.is_made_from(self, feature: json.Node) -> Bool {
@@ -62,7 +79,7 @@ spec fn have_own_ids(buildings: [Building]) -> Bool {
 pub fn parse(contents: [u8], source: Source) -> Layer {
   claim if succeeds { are_read_from(contents, source, result.buildings) }
 
-  parse_collection(json.parse(contents).root(), source) catch json.Error(e) {
+  parse_collection(json.parse_with(contents, json_options).root(), source) catch json.Error(e) {
     fail BadLayer { problems: [e.public_message()] }
   }
 }
@@ -72,23 +89,36 @@ fn parse_collection(root: json.Node, source: Source) -> Layer {
     fail root.at("type").error("must be FeatureCollection")
   }
 
-  buildings = parse_features(root.at("features").items().list(), source)
+  var problems = List<Text>()
+  if describe_repeats(root, except: "features") is some(problem) { problems.push(problem) }
+
+  buildings = parse_features(root.at("features").items().list(), source, problems)
   Layer { crs: read_crs(root), buildings }
 }
 
-fn parse_features(features: [json.Node], source: Source) -> List<Building> {
-  claim if succeeds { are_made_from(features, source, result) }
+// Fails if any feature is faulty, or if the file already has `problems`.
+fn parse_features(
+  features: [json.Node],
+  source: Source,
+  take problems: List<Text>,
+) -> List<Building> {
+  claim if succeeds {
+    (old problems).is_empty() and are_made_from(features, source, result)
+  }
 
-  var buildings = List<Building>(), problems = List<Text>(), ids = Set<Text>()
+  var buildings = List<Building>(), ids = Set<Text>()
   for at, feature in features {
     invariant if problems.is_empty() { are_made_from(features[..at], source, buildings) }
     invariant every building in buildings { ids.has(building.id) }
 
+    repeats = describe_repeats(feature)
     id = parse_id(feature.at("id"), at) catch e {
       problems.push(e.public_message())
+      if repeats is some(problem) { problems.push("building #{at + 1}: {problem}") }
       continue
     }
 
+    if repeats is some(problem) { problems.push("building {id}: {problem}") }
     if ids.has(id) {
       problems.push("building {id}: an earlier building has the same id")
     }

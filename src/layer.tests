@@ -120,6 +120,38 @@ test "a key that's repeated in any object is named, with its building if it has 
   expect problems_in(opening + features.join(",") + "]}") == expected
 }
 
+test "a repeated key is named once, however it's written and whatever else is wrong" {
+  expect problems_in(collection([
+    feature(`"properties":{"a":1,"\u0061":2,"A":3,"b":{"a":1,"a":1,"a":1}},`, "[{triangle}]"),
+    feature(`"id":"old","id":"new","geometry":null,`, "[{triangle}]"),
+    feature(`"id":3,"id":true,`, "[{triangle}]"),
+    feature(`"type":"Feature",`, "[[[0,0],[4,4],[4,0],[0,4],[0,0]]]"),
+  ]))
+    == [
+      "building #1: {repeats} \"a\"",
+      "building new: {repeats} \"id\", \"geometry\"",
+      `"features[2].id": must be a string or a number`,
+      "building #3: {repeats} \"id\"",
+      "building #4: {repeats} \"type\"",
+      "building #4: the outline crosses itself",
+    ]
+}
+
+test "a second list of features doesn't replace the first" {
+  twice = collection([feature("", "[{triangle}]")]).trim_suffix("}") + `,"features":[]}`
+  expect problems_in(twice) == ["{repeats} \"features\""]
+}
+
+fn problems_at_depth(depth: Size, innermost: Str) -> List<Text> {
+  properties = `{"in":`.repeat(depth) + innermost + "}".repeat(depth)
+  problems_in(collection([feature("\"properties\":{properties},", "[{triangle}]")]))
+}
+
+test "a repeated key is found deep inside a property, and depth alone is no fault" {
+  expect problems_at_depth(9990, `{"a":1,"a":1}`) == ["building #1: {repeats} \"a\""]
+  expect problems_at_depth(20_000, `{"a":1}`) == []
+}
+
 test "a damaged file is read whole or refused with a reason" (position: u16, new_byte: u8?) {
   whole = collection([feature(`"id":1,"properties":{"a":1},`, "[[{triangle}]]", "MultiPolygon")])
   var contents = copy whole.bytes
