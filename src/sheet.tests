@@ -42,6 +42,20 @@ test "notes in another encoding do no harm" {
     == ["2|first/é|||keep"]
 }
 
+test "ranks in another encoding are the same just when their bytes are" {
+  (one, other) = (u8(each(0x80..=0xff)), u8(each(0xb0, 0xe0)))
+  rows =
+    parse(concat(["rank,building,decision\n1", [one], ",first/a,\n1", [other], ",first/b,\n"])).rows
+  expect (rows[0].rank == rows[1].rank) == (one == other)
+}
+
+test "a byte that isn't UTF-8 is shown as U+FFFD" {
+  expect rows_in(concat(["building,decision\nfirst/", [0xe9], ",", [0xe8]]))
+    == ["2|first/\u{fffd}|||\u{fffd}"]
+  expect faults_in(concat(["building,decision\n\"", [0xe9]]))
+    == ["row 2 (\"\u{fffd}): broken CSV: a quote isn't closed"]
+}
+
 test "each faulty heading is listed" {
   expect faults_in(each("", "\u{feff}", ",\n\n")) == ["row 1: there are no headings"]
   expect faults_in("building;decision\n")
