@@ -65,7 +65,7 @@ None.
   and its other columns hold. Empty rows below the headings count in the rows' numbers, and those
   above them don't.
 - A row may leave off its last cells. One with a filled cell beyond the last heading is broken CSV.
-- Bytes in a sheet that aren't UTF-8 do no harm in a column that's ignored.
+- Bytes in a sheet that aren't UTF-8 do no harm in a column that's ignored, or in a rank.
 - Each row of a building that's listed twice is faulty, and so is each that says `first` or `second`
   in a group that has both. A row of broken CSV is shown by its text, in place of its building.
 - A building in an unfinished or held-back group gets no `review_decision`. Only the new sheet has

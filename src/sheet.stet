@@ -1,5 +1,6 @@
 // Reads the rows of a decisions sheet, as a spreadsheet saves it. What they mean isn't judged here.
 import csv
+import system
 import unicode
 
 // `faults` are those of the rows that are broken CSV, which aren't in `rows`.
@@ -30,8 +31,9 @@ data Record { first_line: Text, cells: List<Text>, flaw: csv.ErrorKind? }
 
 // Fails if the headings are faulty, since no row can be read without them.
 pub fn parse(contents: [u8]) -> Sheet {
-  // A spreadsheet may save a reviewer's notes in another encoding, and they aren't used.
-  records = split_records(contents.utf8_lossy())
+  // A spreadsheet may save in another encoding. Each byte that isn't UTF-8 gets its own escape, as
+  // in a file's name, so that ranks which differ stay different.
+  records = split_records(system.decode_file_name(contents))
   top = records.find_where(record => not record.is_blank()) else records.size
   headings = read_headings(records.get(top))
   columns = Heading.all.map(heading => headings.find(heading.name))
@@ -106,17 +108,20 @@ fn Record.row(self, number: Int, columns: [Int?]) -> Row? {
   Row {
     number,
     rank: unicode.trim(cells[Int(Heading.rank)]),
-    building: cells[Int(Heading.building)],
+    building: readable(cells[Int(Heading.building)]),
     x: unicode.trim(cells[Int(Heading.x)]),
     y: unicode.trim(cells[Int(Heading.y)]),
-    decision: unicode.trim(cells[Int(Heading.decision)]),
+    decision: readable(unicode.trim(cells[Int(Heading.decision)])),
   }
 }
 
 fn Record.is_blank(self) -> Bool { @flaw is none and @cells.all(cell => is_blank(cell)) }
 
 fn Record.fault(self, number: Int, reason: Str) -> Fault {
-  Fault { row: number, subject: @first_line, reason: "broken CSV: {reason}" }
+  Fault { row: number, subject: readable(@first_line), reason: "broken CSV: {reason}" }
 }
 
 fn is_blank(cell: Str) -> Bool { unicode.trim(cell).is_empty() }
+
+// Puts U+FFFD in place of the bytes that were escaped, for text that a message may show.
+fn readable(text: Str) -> Text { system.raw_name_bytes(text).utf8_lossy() }
