@@ -99,7 +99,12 @@ for name, (kind, first, second) in MAPS.items():
 ENCLOSED = ([trace(-100, -100, BUILDINGS * 1100 + 200, 1200)], row(BUILDINGS, 1100))
 
 # Each sheet's decision for every house, and how many messages it should get.
-SHEETS = {"held_back": ("keep", BUILDINGS), "settled": ("drop", 0), "refused": ("maybe", BUILDINGS)}
+SHEETS = {
+    "held_back": ("keep", BUILDINGS),
+    "settled": ("drop", 0),
+    "chosen": ("first", 0),
+    "refused": ("maybe", BUILDINGS),
+}
 for name, (decision, messages) in SHEETS.items():
     with open("sheet", "w") as file:
         file.write("building,decision\nfirst/#1,keep\n")
