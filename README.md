@@ -160,7 +160,10 @@ Proved of the comparison:
 
 Proved of settling:
 - If a sheet is accepted, each building is decided as the table of decisions says. With no row, or no
-  sheet, it's undecided.
+  sheet, it's undecided. An empty decision is only filled in by a `first` or `second` in the same
+  group and with the same rank on the sheet.
+- A group that's settled with `first` or `second` has at least one of that volunteer's buildings in
+  the merged layer.
 - A group is *ready* when all its buildings are decided and no two kept ones share any area. Only a
   ready group leaves the queue. It always does, unless a building that it keeps overlaps one that's
   kept by the comparison or by another ready group.
@@ -182,7 +185,8 @@ Only tested:
 - The geometry: the area of an outline, the area that two share, and that a shared wall has none.
   It's compared with a slow model that cuts the map into slabs, and with clipping.
 - A group's disputed ground, whether it's a split or a conflict, and the order of ties in the queue.
-- Reading: a feature's corners, id and properties, the options, and a sheet's rows and words.
+- Reading: a feature's corners, id and properties, the options, and a sheet's headings, rows, ranks
+  and words. That includes refusing a repeated key, option or heading.
 - Writing: that a feature keeps its geometry and properties, its `review_` labels, the three tables,
   the summary, and the held-back pairs that are named.
 - That the merged and replaced layers are in input order.
