@@ -150,6 +150,8 @@ fn run(options: Options) {
   buildings = a.buildings + b.buildings
   compared = review.compare(buildings, options.threshold, options.keep, options.sliver)
   outcome = settlement.settle(compared, read_verdicts(filled, buildings, compared))
+
+  // Each choice keeps a building of its own group, and a group is settled whole.
   prove every rows: sheet.Sheet {
     if verdicts.keep_the_chosen(rows, buildings, compared.decisions.groups, outcome.verdicts) {
       merges_the_chosen(rows, buildings, outcome)

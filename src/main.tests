@@ -504,8 +504,7 @@ test "first leaves another rank undecided, though the groups have joined since" 
   })
 }
 
-test "a choice for each rank settles a joined group, however the headings are spelled"
-    with scenarios {
+test "a choice for each rank settles a joined group, under loose headings" with scenarios {
   with_tool(() => {
     write_four_houses()
     ran = run_with_sheet(
@@ -548,8 +547,7 @@ test "a volunteer who drew nothing in a group can't be chosen for it" with scena
   })
 }
 
-test "a chosen volunteer's building may say keep, and drop on every row drops a group"
-    with scenarios {
+test "a chosen building may say keep, and drop on every row drops a group" with scenarios {
   with_tool(() => {
     write_four_houses()
     write_file(

@@ -304,11 +304,7 @@ fn list_faults(
   }
 
   var times_listed = List.filled(buildings.size, 0)
-  for done, entry in entries {
-    invariant every at, times in times_listed {
-      times == entries[..done].count(each => each.building == at)
-    }
-
+  for entry in entries {
     if entry.building is some(at) { times_listed[at] += 1 }
   }
 
