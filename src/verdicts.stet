@@ -195,7 +195,8 @@ fn list_verdicts(entries: [Entry], buildings: [Building], sorting: Decisions) ->
 fn list_entries(rows: [Row], buildings: [Building]) -> List<Entry> {
   claim result.size == rows.size
   claim every number, entry in result {
-    entry.decision == parse_decision(rows[number].decision.lower_ascii())
+    entry.row == rows[number]
+      and entry.decision == parse_decision(rows[number].decision.lower_ascii())
       and if entry.building is some(at) { buildings[at].name() == rows[number].building }
   }
 
