@@ -100,3 +100,8 @@ Each of these was seen, and could be as intended, but could hurt a user. The wor
      many took 127 seconds, and their disputed area has 4.7 million digits.
 
 One blemish: only the summary's first number has separators, as in `140,000 buildings: 70000 kept`.
+
+## The owner's answer to both reviews
+Merged buildings may not overlap, even by a sliver. The owner had these fixed: the first review's item
+1 and the headings in its item 2, and the second's items 1, 2 and 4. The other points are accepted as
+they are.
