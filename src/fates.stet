@@ -1,6 +1,6 @@
-// Decides whether each building is kept, replaced or queued. A group of overlapping buildings is
-// settled only if all of it pairs off into matches, and is otherwise queued whole. A sliver doesn't
-// join buildings into a group, unless both would be kept.
+// Sorts the buildings into groups, and gives each its fate: kept, replaced or queued. A group of
+// overlapping buildings is queued whole, unless all of it pairs off into duplicates. A sliver
+// doesn't join buildings into a group, unless both would be kept.
 import graph
 import ./layer { Building, Source }
 import ./matching { is_match }
@@ -13,12 +13,7 @@ pub type Fate = kept | replaced(pair: Size) | queued
 
 // `joins` says of each pair whether it joins its buildings into a group. The other lists have an
 // item for each building. A group is known by the position of its first building.
-pub data Decisions {
-  matches: List<Size?>,
-  joins: List<Bool>,
-  groups: List<Size>,
-  fates: List<Fate>,
-}
+pub data Sorting { matches: List<Size?>, joins: List<Bool>, groups: List<Size>, fates: List<Fate> }
 
 // A building is only replaced by its match, which is kept.
 pub spec fn replaces_only_by_matches(
@@ -65,13 +60,13 @@ pub spec fn are_the_groups(pairs: [Overlap], joins: [Bool], groups: [Size]) -> B
 pub spec fn needs_review(
   buildings: [Building],
   pairs: [Overlap],
-  decisions: Decisions,
+  sorting: Sorting,
   building: Int,
 ) -> Bool {
   any pair in pairs {
-    decisions.groups.get(pair.one) == decisions.groups.get(building)
-      and decisions.groups.get(pair.other) == decisions.groups.get(building)
-      and is_unresolved(buildings, decisions.matches, pair)
+    sorting.groups.get(pair.one) == sorting.groups.get(building)
+      and sorting.groups.get(pair.other) == sorting.groups.get(building)
+      and is_unresolved(buildings, sorting.matches, pair)
   }
 }
 
@@ -83,22 +78,22 @@ spec fn is_unresolved(buildings: [Building], matches: [Size?], pair: Overlap) ->
       and matches[pair.other] is not none)
 }
 
-// The groups and the fates are those that follow from the decisions' own `joins`.
+// The groups and the fates are those that follow from the sorting's own `joins`.
 pub spec fn follows_joins(
   buildings: [Building],
   pairs: [Overlap],
   keep: Source,
-  decisions: Decisions,
+  sorting: Sorting,
 ) -> Bool {
   opaque
-  decisions.matches.size == buildings.size
-    and decisions.groups.size == buildings.size
-    and decisions.fates.size == buildings.size
-    and are_the_groups(pairs, decisions.joins, decisions.groups)
-    and every building, fate in decisions.fates {
+  sorting.matches.size == buildings.size
+    and sorting.groups.size == buildings.size
+    and sorting.fates.size == buildings.size
+    and are_the_groups(pairs, sorting.joins, sorting.groups)
+    and every building, fate in sorting.fates {
       (fate is :kept)
-        == (not needs_review(buildings, pairs, decisions, building)
-          and (decisions.matches[building] is none or buildings[building].source == keep))
+        == (not needs_review(buildings, pairs, sorting, building)
+          and (sorting.matches[building] is none or buildings[building].source == keep))
     }
 }
 
@@ -110,28 +105,28 @@ pub spec fn are_the_joins(
   threshold: Threshold,
   keep: Source,
   sliver: Int,
-  decisions: Decisions,
+  sorting: Sorting,
 ) -> Bool {
   opaque
-  any draft: Decisions {
+  any draft: Sorting {
     follows_joins(buildings, pairs, keep, draft)
-      and draft.matches == decisions.matches
+      and draft.matches == sorting.matches
       and every at, pair in pairs {
         is_slight = is_sliver(buildings, pairs, threshold, sliver, at)
         are_kept = draft.fates.get(pair.one) == :kept and draft.fates.get(pair.other) == :kept
         draft.joins.get(at) == (not is_slight)
-          and decisions.joins.get(at) == (not is_slight or are_kept)
+          and sorting.joins.get(at) == (not is_slight or are_kept)
       }
   }
 }
 
-pub fn decide(
+pub fn sort_buildings(
   buildings: [Building],
   pairs: [Overlap],
   threshold: Threshold,
   keep: Source,
   sliver: SliverArea,
-) -> Decisions {
+) -> Sorting {
   proved require are_among(pairs, buildings.size)
   claim result.fates.size == buildings.size and result.groups.size == buildings.size
   claim replaces_only_by_matches(buildings, pairs, threshold, result.fates)
@@ -160,28 +155,28 @@ pub fn decide(
 
   matches = matching.find_matches(buildings, pairs, threshold)
   joins = slivers.find_slivers(pairs, matches, sliver).map(is_slight => not is_slight)
-  draft = decide_by_groups(buildings, pairs, matches, joins, keep)
+  draft = sort_by_groups(buildings, pairs, matches, joins, keep)
   if not pairs.any(pair => draft.keeps_both(pair)) { return draft }
 
   // No ground may be merged twice, so a sliver between two kept buildings joins them after all.
   // That queues their groups, and keeps nothing new, so once is enough.
   more_joins = List.filled_by(pairs.size, at => joins[at] or draft.keeps_both(pairs[at]))
-  decisions = decide_by_groups(buildings, pairs, matches, more_joins, keep)
-  proof more_joins_queue_no_less(buildings, pairs, draft, decisions)
-  decisions
+  sorting = sort_by_groups(buildings, pairs, matches, more_joins, keep)
+  proof more_joins_queue_no_less(buildings, pairs, draft, sorting)
+  sorting
 }
 
-fn Decisions.keeps_both(self, pair: Overlap) -> Bool {
+fn Sorting.keeps_both(self, pair: Overlap) -> Bool {
   @fates[pair.one] is :kept and @fates[pair.other] is :kept
 }
 
-fn decide_by_groups(
+fn sort_by_groups(
   buildings: [Building],
   pairs: [Overlap],
   matches: [Size?],
   joins: [Bool],
   keep: Source,
-) -> Decisions {
+) -> Sorting {
   proved require are_among(pairs, buildings.size)
   proved require matches.size == buildings.size, joins.size == pairs.size
   claim result.matches == matches and result.joins == joins
@@ -206,9 +201,9 @@ fn decide_by_groups(
 
   groups = find_groups(buildings.size, pairs, joins)
 
-  var unsettled = Set<Size>()
+  var queued_groups = Set<Size>()
   for at, pair in pairs {
-    invariant every group in unsettled {
+    invariant every group in queued_groups {
       any earlier in pairs[..at] {
         groups[earlier.one] == group
           and groups[earlier.other] == group
@@ -219,22 +214,22 @@ fn decide_by_groups(
     invariant every earlier in pairs[..at] {
       if groups[earlier.one] == groups[earlier.other]
           and is_unresolved(buildings, matches, earlier) {
-        unsettled.has(groups[earlier.one])
+        queued_groups.has(groups[earlier.one])
       }
     }
 
     if pair.is_in_one_group(groups) and is_in_doubt(buildings, matches, pair) {
-      unsettled.add(groups[pair.one])
+      queued_groups.add(groups[pair.one])
     }
   }
 
   fates = List<Fate>.filled_by(buildings.size, building => {
-    if unsettled.has(groups[building]) { return :queued }
+    if queued_groups.has(groups[building]) { return :queued }
     at = matches[building] else return :kept
     if buildings[building].source == keep { :kept } else { :replaced(at) }
   })
 
-  Decisions { matches, joins, groups, fates }
+  Sorting { matches, joins, groups, fates }
 }
 
 // Two outlines that have other matches may overlap, as when a row is traced a little to one side.
@@ -304,8 +299,8 @@ proof fn more_joins_break_no_chain(pairs: [Overlap], joins: [Bool], more: [Bool]
 proof fn more_joins_queue_no_less(
   buildings: [Building],
   pairs: [Overlap],
-  draft: Decisions,
-  later: Decisions,
+  draft: Sorting,
+  later: Sorting,
 ) {
   require draft.groups.size == buildings.size, later.groups.size == buildings.size
   require are_the_groups(pairs, draft.joins, draft.groups),

@@ -1,7 +1,7 @@
 import ./street { house }
 
 fn fates_of(buildings: [Building], keep: Source = :first, sliver: SliverArea = 0) -> List<Fate> {
-  decide(buildings, overlaps.find_overlaps(buildings), threshold.usual, keep, sliver).fates
+  sort_buildings(buildings, overlaps.find_overlaps(buildings), threshold.usual, keep, sliver).fates
 }
 
 test "buildings that overlap nothing are kept" {
@@ -15,7 +15,7 @@ test "of two duplicates, the chosen volunteer's is kept" {
   expect fates_of(twins, :second) == [:replaced(0), :kept]
 }
 
-test "a row that was traced twice is settled, unless one house is left over" {
+test "a row that was traced twice is duplicates, unless one house is left over" {
   row = [house(:first, 0, 10), house(:first, 10, 20), house(:second, 1, 11), house(:second, 11, 21)]
   expect fates_of(row) == [:kept, :kept, :replaced(0), :replaced(2)]
   expect fates_of(row + [house(:first, 20, 30), house(:second, 50, 60)])

@@ -8,7 +8,7 @@ import ./crs { is_same_grid }
 import ./layer { Building, Layer, Source }
 import ./overlaps { share_ground }
 import ./report
-import ./review { Review }
+import ./comparison { Comparison }
 import ./settlement { Settlement, Verdict }
 import ./sheet
 import ./slivers { SliverArea }
@@ -67,7 +67,7 @@ fn main() -> u8 {
 
 fn run(options: Options) {
   // What's compared is all that was read from the two files, by the user's own options.
-  claim before review.compare(buildings, threshold, keep, sliver) {
+  claim before comparison.compare(buildings, threshold, keep, sliver) {
     threshold == options.threshold
       and keep == options.keep
       and sliver == options.sliver
@@ -92,7 +92,7 @@ fn run(options: Options) {
   }
 
   claim before read_verdicts(_, listed, checked) {
-    any review.compare(buildings, _, _, _) returned compared {
+    any comparison.compare(buildings, _, _, _) returned compared {
       identical(listed, buildings) and identical(checked, compared)
     }
   }
@@ -105,7 +105,7 @@ fn run(options: Options) {
 
   // What's saved is that comparison as it was settled, and has each of those buildings once.
   claim before save(_, files) {
-    any review.compare(buildings, _, _, _) returned compared {
+    any comparison.compare(buildings, _, _, _) returned compared {
       any settlement.settle(given, _) returned outcome {
         identical(given, compared)
           and report.are_files_of(files, buildings, outcome)
@@ -148,16 +148,16 @@ fn run(options: Options) {
 
   crs = a.crs else b.crs
   buildings = a.buildings + b.buildings
-  compared = review.compare(buildings, options.threshold, options.keep, options.sliver)
+  compared = comparison.compare(buildings, options.threshold, options.keep, options.sliver)
   outcome = settlement.settle(compared, read_verdicts(filled, buildings, compared))
 
   // Each choice keeps a building of its own group, and a group is settled whole.
   prove every rows: sheet.Sheet {
-    if verdicts.keep_the_chosen(rows, buildings, compared.decisions.groups, outcome.verdicts) {
+    if verdicts.keep_the_chosen(rows, buildings, compared.sorting.groups, outcome.verdicts) {
       merges_the_chosen(rows, buildings, outcome)
     }
   } by {
-    chosen_are_merged(rows, buildings, compared.decisions.groups, outcome)
+    chosen_are_merged(rows, buildings, compared.sorting.groups, outcome)
   }
 
   save(options.out.path(), report.files(buildings, compared, outcome, crs)) catch e {
@@ -209,7 +209,11 @@ fn load_sheet(file: cli.File) -> SheetFile {
 }
 
 // With no sheet, nothing is decided.
-fn read_verdicts(filled: SheetFile?, buildings: [Building], compared: Review) -> List<Verdict?> {
+fn read_verdicts(
+  filled: SheetFile?,
+  buildings: [Building],
+  compared: Comparison,
+) -> List<Verdict?> {
   claim if succeeds { result.size == buildings.size }
   claim if succeeds and filled is none {
     every verdict in result { verdict is none }
@@ -217,12 +221,12 @@ fn read_verdicts(filled: SheetFile?, buildings: [Building], compared: Review) ->
 
   claim if succeeds and filled is some(file) {
     sheet.parse(file.contents) returns rows
-      and verdicts.are_given_by(rows, buildings, compared.decisions, result)
-      and verdicts.keep_the_chosen(rows, buildings, compared.decisions.groups, result)
+      and verdicts.are_given_by(rows, buildings, compared.sorting, result)
+      and verdicts.keep_the_chosen(rows, buildings, compared.sorting.groups, result)
   }
 
   file = filled else return List<Verdict?>.filled(buildings.size, none)
-  verdicts.from_sheet(sheet.parse(file.contents), buildings, compared.decisions) catch e {
+  verdicts.from_sheet(sheet.parse(file.contents), buildings, compared.sorting) catch e {
     fail Failure.bad_input(e.faults.map(fault => "{file.name}: {fault.message()}"))
   }
 }
@@ -261,7 +265,7 @@ proof fn chosen_are_merged(
   outcome: Settlement,
 ) {
   require verdicts.keep_the_chosen(filled, buildings, groups, outcome.verdicts)
-  require every group in outcome.settled { review.is_whole_group(groups, group.members) }
+  require every group in outcome.settled { comparison.is_whole_group(groups, group.members) }
   require every group in outcome.settled {
     every at, verdict in outcome.verdicts {
       if group.members.has(at) and verdict == :keep { outcome.kept.has(at) }

@@ -1,4 +1,4 @@
-// Decides which overlapping pairs are automatic matches.
+// Works out which overlapping pairs are automatic matches.
 import ./layer { Building }
 import ./overlaps { Overlap, are_among }
 import ./threshold { Threshold }

@@ -1,9 +1,9 @@
-// Turns a review and its settlement into the text of its files. Nothing is decided here.
+// Turns a comparison and its settlement into the text of the six files and the messages.
 import csv
 import json
 import ./disputes { Dispute }
 import ./layer { Building, Member }
-import ./review { Review }
+import ./comparison { Comparison }
 import ./settlement { Settlement, Verdict }
 
 // `features` are those that a layer holds. A table has none.
@@ -53,7 +53,7 @@ pub spec fn times_written(files: [File], building: Int) -> Int {
 
 pub fn files(
   buildings: [Building],
-  review: Review,
+  compared: Comparison,
   outcome: Settlement,
   crs: json.Tree?,
 ) -> List<File> {
@@ -69,19 +69,19 @@ pub fn files(
     layer_file("replaced.geojson", replaced_features(buildings, outcome), crs),
     layer_file("queued.geojson", queued_features(buildings, outcome.queue), crs),
     table_file("queue.csv", queue_table(buildings, outcome.queue)),
-    table_file("overlaps.csv", overlap_table(buildings, review)),
+    table_file("overlaps.csv", overlap_table(buildings, compared)),
     table_file("decisions.csv", decision_sheet(buildings, outcome)),
   ]
 }
 
-pub fn summary(buildings: [Building], review: Review, outcome: Settlement) -> Text {
+pub fn summary(buildings: [Building], compared: Comparison, outcome: Settlement) -> Text {
   // Each duplicate has one building that the comparison kept, and its other kept ones are new.
-  duplicates = review.replaced.size
+  duplicates = compared.replaced.size
   splits = outcome.queue.count(dispute => dispute.kind is :split)
   queued = outcome.queue.sum(dispute => dispute.members.size)
   """
     {buildings.size.with_noun("building")}: {outcome.kept.size} kept, {outcome.replaced.size} replaced, {queued} queued
-    new buildings: {review.kept.size - duplicates}
+    new buildings: {compared.kept.size - duplicates}
     duplicate pairs: {duplicates}
     drawn as several: {splits}
     conflicts: {outcome.queue.size - splits}
@@ -137,7 +137,7 @@ fn queued_features(buildings: [Building], queue: [Dispute]) -> List<Feature> {
   features
 }
 
-// What the review adds to a building's properties.
+// What a run adds to a building's properties.
 table Label   | property: Str {
   source      | "review_source"
   replaced_by | "review_replaced_by"
@@ -206,10 +206,10 @@ fn queue_table(buildings: [Building], queue: [Dispute]) -> Text {
   text
 }
 
-fn overlap_table(buildings: [Building], review: Review) -> Text {
+fn overlap_table(buildings: [Building], compared: Comparison) -> Text {
   var text = "one,other,shared_area,score,is_match\n"
-  for at, pair in review.pairs {
-    is_match = review.decisions.matches[pair.one] == at
+  for at, pair in compared.pairs {
+    is_match = compared.sorting.matches[pair.one] == at
     add_row(edit text, [
       buildings[pair.one].name(),
       buildings[pair.other].name(),

@@ -10,7 +10,7 @@ fn contents_of(
   var verdicts = List<Verdict?>.filled(buildings.size, none)
   for (at, verdict) in decided { verdicts[at] = verdict }
 
-  compared = review.compare(buildings, threshold.usual, :first)
+  compared = comparison.compare(buildings, threshold.usual, :first)
   written = files(buildings, compared, settlement.settle(compared, verdicts), crs)
   written.first_where(file => file.name == name)?.contents else panic("no such file")
 }

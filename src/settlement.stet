@@ -1,7 +1,7 @@
 // Applies a reviewer's verdicts to the queue. A group leaves it whole, or not at all.
 import ./disputes { Dispute }
 import ./overlaps { Overlap, are_pairs_of }
-import ./review { Review, times_queued }
+import ./comparison { Comparison, times_queued }
 
 // What the reviewer decided for one queued building.
 pub type Verdict = keep | drop
@@ -42,25 +42,26 @@ spec fn is_clash(groups: [Size], verdicts: [Verdict?], pair: Overlap) -> Bool {
 }
 
 // All of the group is decided, and no two of its buildings that are to be kept overlap.
-spec fn is_ready(review: Review, verdicts: [Verdict?], members: [Size]) -> Bool {
-  is_decided(verdicts, members) and every pair in review.pairs {
-    if members.has(pair.one) { not is_clash(review.decisions.groups, verdicts, pair) }
+spec fn is_ready(compared: Comparison, verdicts: [Verdict?], members: [Size]) -> Bool {
+  is_decided(verdicts, members) and every pair in compared.pairs {
+    if members.has(pair.one) { not is_clash(compared.sorting.groups, verdicts, pair) }
   }
 }
 
 // The building would be in the merged layer if every group that's ready were settled.
-spec fn is_proposed(review: Review, verdicts: [Verdict?], building: Size) -> Bool {
-  review.kept.has(building)
-    or (is_to_be_kept(verdicts, building) and any group in review.queue {
-      group.members.has(building) and is_ready(review, verdicts, group.members)
+spec fn is_proposed(compared: Comparison, verdicts: [Verdict?], building: Size) -> Bool {
+  compared.kept.has(building)
+    or (is_to_be_kept(verdicts, building) and any group in compared.queue {
+      group.members.has(building) and is_ready(compared, verdicts, group.members)
     })
 }
 
 // The group is ready, and none of its buildings would overlap another group's in the merged layer.
-spec fn can_settle(review: Review, verdicts: [Verdict?], members: [Size]) -> Bool {
-  is_ready(review, verdicts, members) and every pair in review.pairs {
+spec fn can_settle(compared: Comparison, verdicts: [Verdict?], members: [Size]) -> Bool {
+  is_ready(compared, verdicts, members) and every pair in compared.pairs {
     if members.has(pair.one) or members.has(pair.other) {
-      not is_proposed(review, verdicts, pair.one) or not is_proposed(review, verdicts, pair.other)
+      not is_proposed(compared, verdicts, pair.one)
+        or not is_proposed(compared, verdicts, pair.other)
     }
   }
 }
@@ -102,28 +103,28 @@ spec fn outranks(pair: Overlap, rival: Overlap, dropped: Int) -> Bool {
       and pair.partner_of(dropped) < rival.partner_of(dropped))
 }
 
-pub fn settle(review: Review, verdicts: [Verdict?]) -> Settlement {
-  proved require review.is_consistent(verdicts.size)
+pub fn settle(compared: Comparison, verdicts: [Verdict?]) -> Settlement {
+  proved require compared.is_consistent(verdicts.size)
   claim result.verdicts == verdicts
 
   // Whatever the verdicts, every building appears once, and no overlapping pair is merged.
   claim every building in 0..verdicts.size { result.appearances(building) == 1 }
-  claim every pair in review.pairs {
+  claim every pair in compared.pairs {
     not result.kept.has(pair.one) or not result.kept.has(pair.other)
   }
 
   // A group leaves the queue just when it can be settled, and both lists keep their order.
   claim result.settled
-    == review.queue.filter(dispute => can_settle(review, verdicts, dispute.members))
+    == compared.queue.filter(dispute => can_settle(compared, verdicts, dispute.members))
   claim result.queue
-    == review.queue.filter(dispute => not can_settle(review, verdicts, dispute.members))
+    == compared.queue.filter(dispute => not can_settle(compared, verdicts, dispute.members))
   claim result.held_back.size
     == result.queue.count(dispute => is_decided(verdicts, dispute.members))
 
   // A settled group's buildings end up as decided, and no other building changes its layer.
   claim every building in 0..verdicts.size {
     result.kept.has(building)
-      == (review.kept.has(building)
+      == (compared.kept.has(building)
         or (is_member(result.settled, building) and verdicts[building] == :keep))
   }
 
@@ -133,71 +134,72 @@ pub fn settle(review: Review, verdicts: [Verdict?]) -> Settlement {
     }
   }
 
-  claim every each in result.replaced { is_explained(review, verdicts, result.settled, each) }
+  claim every each in result.replaced { is_explained(compared, verdicts, result.settled, each) }
 
-  pairs_of = overlaps.list_pairs_by_building(verdicts.size, review.pairs)
-  (queue, settled, held_back) = divide_queue(review, pairs_of, verdicts)
-  kept = list_kept(review, verdicts, settled)
+  pairs_of = overlaps.list_pairs_by_building(verdicts.size, compared.pairs)
+  (queue, settled, held_back) = divide_queue(compared, pairs_of, verdicts)
+  kept = list_kept(compared, verdicts, settled)
   prove every building in 0..verdicts.size {
     kept.has(building)
-      == (review.kept.has(building)
+      == (compared.kept.has(building)
         or (is_member(settled, building) and verdicts[building] == :keep))
   } by {
     members_are_counted(settled, building)
   }
 
-  replaced = list_replaced(review, pairs_of, verdicts, settled)
+  replaced = list_replaced(compared, pairs_of, verdicts, settled)
   Settlement { verdicts, kept, replaced, queue, settled, held_back }
 }
 
 // The building gives way to its automatic match, or else it was dropped from a settled group.
 spec fn is_explained(
-  review: Review,
+  compared: Comparison,
   verdicts: [Verdict?],
   settled: [Dispute],
   removal: Removal,
 ) -> Bool {
-  (any each in review.replaced {
+  (any each in compared.replaced {
     each.building == removal.building
-      and review.pairs.get(each.pair) is some(pair)
+      and compared.pairs.get(each.pair) is some(pair)
       and removal.successor == pair.partner_of(each.building)
   })
     or (is_member(settled, removal.building)
       and verdicts.get(removal.building) is some(some(:drop))
-      and names_successor(review.pairs, review.decisions.groups, verdicts, removal))
+      and names_successor(compared.pairs, compared.sorting.groups, verdicts, removal))
 }
 
 // Returns the groups that stay queued, those that are settled, and the clashes of those held back.
 fn divide_queue(
-  review: Review,
+  compared: Comparison,
   pairs_of: [List<Size>],
   verdicts: [Verdict?],
 ) -> (List<Dispute>, List<Dispute>, List<List<Overlap>>) {
-  proved require every building, own in pairs_of { are_pairs_of(building, review.pairs, own) }
-  proved require overlaps.are_among(review.pairs, verdicts.size)
+  proved require every building, own in pairs_of { are_pairs_of(building, compared.pairs, own) }
+  proved require overlaps.are_among(compared.pairs, verdicts.size)
   claim result.0
-    == review.queue.filter(dispute => not can_settle(review, verdicts, dispute.members))
-  claim result.1 == review.queue.filter(dispute => can_settle(review, verdicts, dispute.members))
+    == compared.queue.filter(dispute => not can_settle(compared, verdicts, dispute.members))
+  claim result.1
+    == compared.queue.filter(dispute => can_settle(compared, verdicts, dispute.members))
   claim result.2.size == result.0.count(dispute => is_decided(verdicts, dispute.members))
   claim every building: Int {
     times_queued(result.0, building) + times_queued(result.1, building)
-      == times_queued(review.queue, building)
+      == times_queued(compared.queue, building)
   }
 
-  proposed = find_proposed(review, pairs_of, verdicts)
+  proposed = find_proposed(compared, pairs_of, verdicts)
   var queue = List<Dispute>(), settled = List<Dispute>(), held_back = List<List<Overlap>>()
-  for done, dispute in review.queue {
+  for done, dispute in compared.queue {
     invariant settled
-      == review.queue[..done].filter(each => can_settle(review, verdicts, each.members))
+      == compared.queue[..done].filter(each => can_settle(compared, verdicts, each.members))
     invariant queue
-      == review.queue[..done].filter(each => not can_settle(review, verdicts, each.members))
+      == compared.queue[..done].filter(each => not can_settle(compared, verdicts, each.members))
 
     if dispute.members.any(at => verdicts[at] is none) {
       queue.push(dispute)
       continue
     }
 
-    clashes = list_obstacles(review, pairs_of, verdicts, proposed, dispute.members)
+    clashes = list_obstacles(compared, pairs_of, verdicts, proposed, dispute.members)
     if clashes.is_empty() {
       settled.push(dispute)
     } else {
@@ -210,16 +212,16 @@ fn divide_queue(
 }
 
 // Returns, for each building, whether settling every group that's ready would merge it.
-fn find_proposed(review: Review, pairs_of: [List<Size>], verdicts: [Verdict?]) -> List<Bool> {
-  proved require every building, own in pairs_of { are_pairs_of(building, review.pairs, own) }
+fn find_proposed(compared: Comparison, pairs_of: [List<Size>], verdicts: [Verdict?]) -> List<Bool> {
+  proved require every building, own in pairs_of { are_pairs_of(building, compared.pairs, own) }
   claim result.size == verdicts.size
-  claim every building, is_in in result { is_in == is_proposed(review, verdicts, building) }
+  claim every building, is_in in result { is_in == is_proposed(compared, verdicts, building) }
 
   var proposed = List.filled(verdicts.size, false)
-  for building in review.kept { proposed[building] = true }
-  for dispute in review.queue {
+  for building in compared.kept { proposed[building] = true }
+  for dispute in compared.queue {
     if dispute.members.any(at => verdicts[at] is none) { continue }
-    if not list_clashes(review, pairs_of, verdicts, dispute.members).is_empty() { continue }
+    if not list_clashes(compared, pairs_of, verdicts, dispute.members).is_empty() { continue }
     for member in dispute.members {
       if verdicts[member] == :keep { proposed[member] = true }
     }
@@ -230,23 +232,23 @@ fn find_proposed(review: Review, pairs_of: [List<Size>], verdicts: [Verdict?]) -
 
 // Returns the overlaps that hold back a group that's all decided. If it has its own, only those.
 fn list_obstacles(
-  review: Review,
+  compared: Comparison,
   pairs_of: [List<Size>],
   verdicts: [Verdict?],
   proposed: [Bool],
   members: [Size],
 ) -> List<Overlap> {
-  proved require every building, own in pairs_of { are_pairs_of(building, review.pairs, own) }
-  proved require overlaps.are_among(review.pairs, proposed.size), is_decided(verdicts, members)
+  proved require every building, own in pairs_of { are_pairs_of(building, compared.pairs, own) }
+  proved require overlaps.are_among(compared.pairs, proposed.size), is_decided(verdicts, members)
   proved require every building, is_in in proposed {
-    is_in == is_proposed(review, verdicts, building)
+    is_in == is_proposed(compared, verdicts, building)
   }
 
-  claim result.is_empty() == can_settle(review, verdicts, members)
+  claim result.is_empty() == can_settle(compared, verdicts, members)
 
-  own = list_clashes(review, pairs_of, verdicts, members)
+  own = list_clashes(compared, pairs_of, verdicts, members)
   if own.is_empty() {
-    list_border_clashes(review.pairs, pairs_of, proposed, members)
+    list_border_clashes(compared.pairs, pairs_of, proposed, members)
   } else {
     own
   }
@@ -254,20 +256,20 @@ fn list_obstacles(
 
 // Returns the overlaps within the group in which both buildings are to be kept.
 fn list_clashes(
-  review: Review,
+  compared: Comparison,
   pairs_of: [List<Size>],
   verdicts: [Verdict?],
   members: [Size],
 ) -> List<Overlap> {
-  proved require every building, own in pairs_of { are_pairs_of(building, review.pairs, own) }
+  proved require every building, own in pairs_of { are_pairs_of(building, compared.pairs, own) }
   claim every pair in result {
-    review.pairs.has(pair)
+    compared.pairs.has(pair)
       and members.has(pair.one)
-      and is_clash(review.decisions.groups, verdicts, pair)
+      and is_clash(compared.sorting.groups, verdicts, pair)
   }
 
-  claim every pair in review.pairs {
-    if members.has(pair.one) and is_clash(review.decisions.groups, verdicts, pair) {
+  claim every pair in compared.pairs {
+    if members.has(pair.one) and is_clash(compared.sorting.groups, verdicts, pair) {
       result.has(pair)
     }
   }
@@ -275,8 +277,8 @@ fn list_clashes(
   var clashes = List<Overlap>()
   for member in members {
     for at in pairs_of[member] {
-      pair = review.pairs[at]
-      if pair.one != member or not pair.is_in_one_group(review.decisions.groups) { continue }
+      pair = compared.pairs[at]
+      if pair.one != member or not pair.is_in_one_group(compared.sorting.groups) { continue }
       if verdicts[pair.one] == :keep and verdicts[pair.other] == :keep { clashes.push(pair) }
     }
   }
@@ -326,39 +328,44 @@ fn list_border_clashes(
   clashes
 }
 
-fn list_kept(review: Review, verdicts: [Verdict?], settled: [Dispute]) -> List<Size> {
+fn list_kept(compared: Comparison, verdicts: [Verdict?], settled: [Dispute]) -> List<Size> {
   claim every building, verdict in verdicts {
     result.count(each => each == building)
-      == review.kept.count(each => each == building)
+      == compared.kept.count(each => each == building)
         + if verdict == :keep { times_queued(settled, building) } else { 0 }
   }
 
-  (review.kept + members_with(:keep, verdicts, settled)).sorted()
+  (compared.kept + members_with(:keep, verdicts, settled)).sorted()
 }
 
 fn list_replaced(
-  review: Review,
+  compared: Comparison,
   pairs_of: [List<Size>],
   verdicts: [Verdict?],
   settled: [Dispute],
 ) -> List<Removal> {
-  proved require every building, own in pairs_of { are_pairs_of(building, review.pairs, own) }
+  proved require every building, own in pairs_of { are_pairs_of(building, compared.pairs, own) }
   claim every building, verdict in verdicts {
     result.count(each => each.building == building)
-      == review.replaced.count(each => each.building == building)
+      == compared.replaced.count(each => each.building == building)
         + if verdict == :drop { times_queued(settled, building) } else { 0 }
   }
 
-  claim every each in result { is_explained(review, verdicts, settled, each) }
+  claim every each in result { is_explained(compared, verdicts, settled, each) }
 
-  duplicates = review.replaced.map(each => {
-    successor = review.pairs[each.pair].partner_of(each.building)
+  duplicates = compared.replaced.map(each => {
+    successor = compared.pairs[each.pair].partner_of(each.building)
     Removal { building: each.building, successor }
   })
 
   dropped = members_with(:drop, verdicts, settled).map(building => {
-    successor =
-      find_successor(review.pairs, review.decisions.groups, pairs_of[building], verdicts, building)
+    successor = find_successor(
+      compared.pairs,
+      compared.sorting.groups,
+      pairs_of[building],
+      verdicts,
+      building,
+    )
     Removal { building, successor }
   })
 

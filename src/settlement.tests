@@ -6,7 +6,7 @@ import ./threshold
 // `marks` has a letter for each building: k to keep it, d to drop it, or - for no verdict.
 fn settled_as(buildings: [Building], marks: Str, sliver: SliverArea = 0) -> Settlement {
   verdicts = marks.bytes.map(mark => verdict_for(mark))
-  settle(review.compare(buildings, threshold.usual, :first, sliver), verdicts)
+  settle(comparison.compare(buildings, threshold.usual, :first, sliver), verdicts)
 }
 
 table verdict_for(mark: u8) -> Verdict? {

@@ -1,5 +1,5 @@
 // Checks a sheet's rows against the comparison, and works out the verdict on each building.
-import ./fates { Decisions }
+import ./fates { Sorting }
 import ./grid { Coordinate }
 import ./layer { Building, Source }
 import ./settlement { Verdict }
@@ -31,7 +31,7 @@ data Choice { group: Size, rank: Text, source: Source }
 pub spec fn are_given_by(
   filled: Sheet,
   buildings: [Building],
-  sorting: Decisions,
+  sorting: Sorting,
   verdicts: [Verdict?],
 ) -> Bool {
   opaque
@@ -74,7 +74,7 @@ pub spec fn keep_the_chosen(
 spec fn follows(
   entries: [Entry],
   buildings: [Building],
-  sorting: Decisions,
+  sorting: Sorting,
   verdicts: [Verdict?],
 ) -> Bool {
   (every entry in entries { is_obeyed(entry, entries, buildings, sorting, verdicts) })
@@ -90,7 +90,7 @@ spec fn is_obeyed(
   entry: Entry,
   entries: [Entry],
   buildings: [Building],
-  sorting: Decisions,
+  sorting: Sorting,
   verdicts: [Verdict?],
 ) -> Bool {
   (some(at), some(decision)) = (entry.building, entry.decision) else return false
@@ -107,21 +107,21 @@ spec fn is_obeyed(
 }
 
 // A row that chooses this volunteer reaches the entry.
-spec fn is_reached(entry: Entry, entries: [Entry], sorting: Decisions, source: Source) -> Bool {
+spec fn is_reached(entry: Entry, entries: [Entry], sorting: Sorting, source: Source) -> Bool {
   any chooser in entries {
     chooser.decision == :side(source) and reaches(chooser, entry, sorting)
   }
 }
 
 // The rows are in one queued group, and have the same rank on the sheet.
-spec fn reaches(chooser: Entry, entry: Entry, sorting: Decisions) -> Bool {
+spec fn reaches(chooser: Entry, entry: Entry, sorting: Sorting) -> Bool {
   (some(from), some(at)) = (chooser.building, entry.building) else return false
   sorting.fates.get(from) == :queued
     and sorting.groups.get(from) == sorting.groups.get(at)
     and chooser.row.rank == entry.row.rank
 }
 
-spec fn is_chosen(entries: [Entry], sorting: Decisions, group: Size, source: Source) -> Bool {
+spec fn is_chosen(entries: [Entry], sorting: Sorting, group: Size, source: Source) -> Bool {
   any entry in entries {
     entry.decision == :side(source)
       and entry.building is some(at)
@@ -148,7 +148,7 @@ spec fn would_keep_one(
 }
 
 // Returns an item for each building. Fails with every fault in the sheet, if it has any.
-pub fn from_sheet(filled: Sheet, buildings: [Building], sorting: Decisions) -> List<Verdict?> {
+pub fn from_sheet(filled: Sheet, buildings: [Building], sorting: Sorting) -> List<Verdict?> {
   claim if succeeds { result.size == buildings.size }
   claim if succeeds { are_given_by(filled, buildings, sorting, result) }
   claim if succeeds { keep_the_chosen(filled, buildings, sorting.groups, result) }
@@ -163,7 +163,7 @@ pub fn from_sheet(filled: Sheet, buildings: [Building], sorting: Decisions) -> L
   list_verdicts(entries, buildings, sorting)
 }
 
-fn list_verdicts(entries: [Entry], buildings: [Building], sorting: Decisions) -> List<Verdict?> {
+fn list_verdicts(entries: [Entry], buildings: [Building], sorting: Sorting) -> List<Verdict?> {
   proved require every entry in entries {
     entry.decision is not none
       and entry.building is some(at)
@@ -215,7 +215,7 @@ fn list_entries(rows: [Row], buildings: [Building]) -> List<Entry> {
   })
 }
 
-fn list_sides(entries: [Entry], sorting: Decisions) -> Sides {
+fn list_sides(entries: [Entry], sorting: Sorting) -> Sides {
   claim every group: Size {
     every source: Source {
       result.has((group, source)) == is_chosen(entries, sorting, group, source)
@@ -235,7 +235,7 @@ fn has_both(sides: Sides, group: Size) -> Bool {
   sides.has((group, :first)) and sides.has((group, :second))
 }
 
-fn list_choices(entries: [Entry], sorting: Decisions) -> Set<Choice> {
+fn list_choices(entries: [Entry], sorting: Sorting) -> Set<Choice> {
   claim every entry in entries {
     every source: Source {
       if entry.building is some(at) and sorting.groups.get(at) is some(group) {
@@ -280,7 +280,7 @@ fn verdict_on(entry: Entry, source: Source, group: Size, choices: Set<Choice>) -
 fn list_faults(
   entries: [Entry],
   buildings: [Building],
-  sorting: Decisions,
+  sorting: Sorting,
   sides: Sides,
 ) -> List<Fault> {
   claim if result.is_empty() {
@@ -322,7 +322,7 @@ fn list_faults(
 fn Entry.faults(
   self,
   buildings: [Building],
-  sorting: Decisions,
+  sorting: Sorting,
   sides: Sides,
   sound_choices: Set<Choice>,
   times_listed: [Int],

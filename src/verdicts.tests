@@ -1,4 +1,4 @@
-import ./review
+import ./comparison
 import ./street { block, house }
 import ./threshold
 
@@ -18,7 +18,7 @@ fn town() -> List<Building> {
 
 fn verdicts_from(rows: [Str], buildings: [Building] = town()) -> List<Text> {
   filled = sheet.parse("building,decision,x,y,rank\n" + rows.join("\n"))
-  sorting = review.compare(buildings, threshold.usual, :first).decisions
+  sorting = comparison.compare(buildings, threshold.usual, :first).sorting
   var decided = List<Text>()
   for at, verdict in from_sheet(filled, buildings, sorting) {
     if verdict is some(given) { decided.push("{given.name} {buildings[at].name()}") }

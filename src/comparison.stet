@@ -1,6 +1,6 @@
 // Compares the two volunteers' buildings, and sorts them into the kept, the replaced and the queue.
 import ./disputes { Dispute }
-import ./fates { Decisions, Fate }
+import ./fates { Sorting, Fate }
 import ./fraction
 import ./layer { Building, Source }
 import ./matching
@@ -9,9 +9,9 @@ import ./slivers { SliverArea }
 import ./threshold { Threshold }
 
 // Buildings are given by their positions in the list that was compared.
-pub data Review {
+pub data Comparison {
   pairs: List<Overlap>,
-  decisions: Decisions,
+  sorting: Sorting,
   kept: List<Size>,
   replaced: List<Replacement>,
   queue: List<Dispute>,
@@ -19,7 +19,7 @@ pub data Review {
 
 pub data Replacement { building: Size, pair: Size }
 
-pub spec fn Review.appearances(self, building: Int) -> Int {
+pub spec fn Comparison.appearances(self, building: Int) -> Int {
   @kept.count(each => each == building)
     + @replaced.count(each => each.building == building)
     + times_queued(@queue, building)
@@ -38,7 +38,7 @@ pub spec fn is_whole_group(groups: [Size], members: [Size]) -> Bool {
 }
 
 // What settling the queue relies on, for a comparison of `count` buildings.
-pub spec fn Review.is_consistent(self, count: Int) -> Bool {
+pub spec fn Comparison.is_consistent(self, count: Int) -> Bool {
   overlaps.are_among(@pairs, count)
     and (every building in 0..count { @appearances(building) == 1 })
     and every pair in @pairs { not @kept.has(pair.one) or not @kept.has(pair.other) }
@@ -53,7 +53,7 @@ pub fn compare(
   threshold: Threshold,
   keep: Source,
   sliver: SliverArea = 0,
-) -> Review {
+) -> Comparison {
   // Every building appears once among the kept, replaced or queued.
   claim every building in 0..buildings.size { result.appearances(building) == 1 }
 
@@ -74,23 +74,23 @@ pub fn compare(
   }
 
   // Slivers are only made to join where they'd be merged, and with an area of 0 there are none.
-  claim fates.are_the_joins(buildings, result.pairs, threshold, keep, sliver, result.decisions)
+  claim fates.are_the_joins(buildings, result.pairs, threshold, keep, sliver, result.sorting)
   claim if sliver == 0 {
-    every at in 0..result.pairs.size { result.decisions.joins[at] }
+    every at in 0..result.pairs.size { result.sorting.joins[at] }
   }
 
   // Whatever the area, it never parts a match, or two buildings that share more than that.
   claim every at, pair in result.pairs {
     if matching.is_match(buildings, result.pairs, threshold, at)
         or not slivers.shares_at_most(pair, sliver) {
-      result.decisions.groups[pair.one] == result.decisions.groups[pair.other]
+      result.sorting.groups[pair.one] == result.sorting.groups[pair.other]
     }
   }
 
   // Two buildings are in one group just when a chain of joining overlaps leads from one to the
   // other, and each entry in the queue is one group.
-  claim fates.are_the_groups(result.pairs, result.decisions.joins, result.decisions.groups)
-  claim every dispute in result.queue { is_whole_group(result.decisions.groups, dispute.members) }
+  claim fates.are_the_groups(result.pairs, result.sorting.joins, result.sorting.groups)
+  claim every dispute in result.queue { is_whole_group(result.sorting.groups, dispute.members) }
 
   // A building that overlaps nothing is kept, whatever else is on the map.
   claim every building in 0..buildings.size {
@@ -98,10 +98,10 @@ pub fn compare(
   }
 
   // No match is missed, and nothing is queued without cause.
-  claim matching.are_the_matches(buildings, result.pairs, threshold, result.decisions.matches)
+  claim matching.are_the_matches(buildings, result.pairs, threshold, result.sorting.matches)
   claim every building in 0..buildings.size {
     (times_queued(result.queue, building) == 1)
-      == fates.needs_review(buildings, result.pairs, result.decisions, building)
+      == fates.needs_review(buildings, result.pairs, result.sorting, building)
   }
 
   // No overlapping pair is left in the merged layer.
@@ -134,26 +134,26 @@ pub fn compare(
   }
 
   pairs = overlaps.find_overlaps(buildings)
-  decisions = fates.decide(buildings, pairs, threshold, keep, sliver)
-  var queue = list_disputes(buildings, pairs, decisions, threshold)
+  sorting = fates.sort_buildings(buildings, pairs, threshold, keep, sliver)
+  var queue = list_disputes(buildings, pairs, sorting, threshold)
   rank(edit queue)
-  Review {
+  Comparison {
     pairs,
-    decisions,
-    kept: list_kept(decisions.fates),
-    replaced: list_replaced(decisions.fates),
+    sorting,
+    kept: list_kept(sorting.fates),
+    replaced: list_replaced(sorting.fates),
     queue,
   }
 }
 
-fn list_kept(decided: [Fate]) -> List<Size> {
-  claim every building, fate in decided {
+fn list_kept(all_fates: [Fate]) -> List<Size> {
+  claim every building, fate in all_fates {
     result.count(each => each == building) == if fate is :kept { 1 } else { 0 }
   }
 
   var kept = List<Size>()
-  for building, fate in decided {
-    invariant every other, its_fate in decided {
+  for building, fate in all_fates {
+    invariant every other, its_fate in all_fates {
       kept.count(each => each == other)
         == if other < building and its_fate is :kept { 1 } else { 0 }
     }
@@ -164,15 +164,15 @@ fn list_kept(decided: [Fate]) -> List<Size> {
   kept
 }
 
-fn list_replaced(decided: [Fate]) -> List<Replacement> {
-  claim every building, fate in decided {
+fn list_replaced(all_fates: [Fate]) -> List<Replacement> {
+  claim every building, fate in all_fates {
     result.count(each => each.building == building) == if fate is :replaced(_) { 1 } else { 0 }
   }
 
-  claim every each in result { decided.get(each.building) == :replaced(each.pair) }
+  claim every each in result { all_fates.get(each.building) == :replaced(each.pair) }
 
   var replaced = List<Replacement>()
-  for building, fate in decided {
+  for building, fate in all_fates {
     if fate is :replaced(pair) { replaced.push(Replacement { building, pair }) }
   }
 
@@ -182,29 +182,29 @@ fn list_replaced(decided: [Fate]) -> List<Replacement> {
 fn list_disputes(
   buildings: [Building],
   pairs: [Overlap],
-  decisions: Decisions,
+  sorting: Sorting,
   threshold: Threshold,
 ) -> List<Dispute> {
-  proved require decisions.groups.size == decisions.fates.size
-  proved require every a, group in decisions.groups {
-    every b, other_group in decisions.groups {
-      if group == other_group and decisions.fates[a] is :queued { decisions.fates[b] is :queued }
+  proved require sorting.groups.size == sorting.fates.size
+  proved require every a, group in sorting.groups {
+    every b, other_group in sorting.groups {
+      if group == other_group and sorting.fates[a] is :queued { sorting.fates[b] is :queued }
     }
   }
 
-  claim every dispute in result { is_whole_group(decisions.groups, dispute.members) }
-  claim every building, fate in decisions.fates {
+  claim every dispute in result { is_whole_group(sorting.groups, dispute.members) }
+  claim every building, fate in sorting.fates {
     times_queued(result, building) == if fate is :queued { 1 } else { 0 }
   }
 
-  var pairs_by_group = pairs.group_by(pair => decisions.groups[pair.one])
-  for _, edit own in pairs_by_group { own.retain(pair => pair.is_in_one_group(decisions.groups)) }
+  var pairs_by_group = pairs.group_by(pair => sorting.groups[pair.one])
+  for _, edit own in pairs_by_group { own.retain(pair => pair.is_in_one_group(sorting.groups)) }
 
   var queue = List<Dispute>()
-  for group, members in list_queued_by_group(decisions) {
-    invariant every building, fate in decisions.fates {
+  for group, members in list_queued_by_group(sorting) {
+    invariant every building, fate in sorting.fates {
       times_queued(queue, building)
-        == if fate is :queued and decisions.groups[building] < group { 1 } else { 0 }
+        == if fate is :queued and sorting.groups[building] < group { 1 } else { 0 }
     }
 
     if members.is_empty() { continue }
@@ -215,31 +215,31 @@ fn list_disputes(
   queue
 }
 
-fn list_queued_by_group(decisions: Decisions) -> List<List<Size>> {
-  proved require decisions.groups.size == decisions.fates.size
+fn list_queued_by_group(sorting: Sorting) -> List<List<Size>> {
+  proved require sorting.groups.size == sorting.fates.size
   claim every members in result {
-    every member in members { member < decisions.fates.size }
+    every member in members { member < sorting.fates.size }
   }
 
   claim every group, members in result {
-    every building, fate in decisions.fates {
+    every building, fate in sorting.fates {
       members.count(each => each == building)
-        == if fate is :queued and decisions.groups[building] == group { 1 } else { 0 }
+        == if fate is :queued and sorting.groups[building] == group { 1 } else { 0 }
     }
   }
 
-  claim every building, fate in decisions.fates {
-    if fate is :queued { decisions.groups[building] < result.size }
+  claim every building, fate in sorting.fates {
+    if fate is :queued { sorting.groups[building] < result.size }
   }
 
-  var queued = List.filled(decisions.groups.size, List<Size>())
-  for at, fate in decisions.fates {
+  var queued = List.filled(sorting.groups.size, List<Size>())
+  for at, fate in sorting.fates {
     invariant every group, members in queued {
-      every building in 0..decisions.fates.size {
+      every building in 0..sorting.fates.size {
         members.count(each => each == building)
           == if building < at
-              and decisions.fates[building] is :queued
-              and decisions.groups[building] == group {
+              and sorting.fates[building] is :queued
+              and sorting.groups[building] == group {
                 1
               } else {
                 0
@@ -247,7 +247,7 @@ fn list_queued_by_group(decisions: Decisions) -> List<List<Size>> {
       }
     }
 
-    if fate is :queued { queued[decisions.groups[at]].push(at) }
+    if fate is :queued { queued[sorting.groups[at]].push(at) }
   }
 
   queued

@@ -5,7 +5,7 @@ import ./squares { Plot }
 import ./street { block, house }
 
 test "the queue starts with the most disputed ground, and ties keep their order" {
-  review = compare(
+  compared = compare(
     [
       house(:first, 0, 20),
       house(:first, 30, 40),
@@ -20,7 +20,7 @@ test "the queue starts with the most disputed ground, and ties keep their order"
     threshold.usual,
     :first,
   )
-  expect review.queue.map(each => "{each.members} {each.kind.name} {each.disputed}")
+  expect compared.queue.map(each => "{each.members} {each.kind.name} {each.disputed}")
     == ["[3, 8] conflict 180", "[1, 7] conflict 100", "[2, 6] conflict 100", "[0, 4, 5] split 0"]
 }
 
@@ -32,8 +32,8 @@ test "a sliver with another group changes neither a group's kind nor its dispute
     house(:second, 10, 20),
     house(:second, 20, 30),
   ]
-  review = compare(buildings, threshold.usual, :first, sliver: 10)
-  expect review.queue.map(each => "{each.members} {each.kind.name} {each.disputed}")
+  compared = compare(buildings, threshold.usual, :first, sliver: 10)
+  expect compared.queue.map(each => "{each.members} {each.kind.name} {each.disputed}")
     == ["[1, 4] conflict 120", "[0, 2, 3] split 10"]
 }
 
@@ -53,19 +53,21 @@ fn expect_as_in_model(
   sliver: Slight,
 ) {
   least = Threshold.read("{tenths}/10") else panic("it's in range")
-  review = compare(buildings, least, keep, sliver)
+  compared = compare(buildings, least, keep, sliver)
   expected = ground.expected_outcome(tenths, keep, sliver)
 
-  expect not review.pairs.any(pair => review.kept.has(pair.one) and review.kept.has(pair.other))
-  expect review.kept.map(at => Int(at)) == expected.kept
-  expect review.replaced.map(each => {
-    (Int(each.building), Int(review.pairs[each.pair].partner_of(each.building)))
+  expect not compared.pairs.any(
+    pair => compared.kept.has(pair.one) and compared.kept.has(pair.other)
+  )
+  expect compared.kept.map(at => Int(at)) == expected.kept
+  expect compared.replaced.map(each => {
+    (Int(each.building), Int(compared.pairs[each.pair].partner_of(each.building)))
   }) == expected.replaced_by
 
-  expect review.queue.map(each => "{each.members} {each.kind.name} {each.disputed}")
+  expect compared.queue.map(each => "{each.members} {each.kind.name} {each.disputed}")
     == expected.queue.map(each => "{each.members} {each.kind} {each.disputed}")
 
-  expect review.pairs.map(each => "{each.one} {each.other} {each.shared} {each.score}")
+  expect compared.pairs.map(each => "{each.one} {each.other} {each.shared} {each.score}")
     == expected.pairs.map(each => "{each.one} {each.other} {each.shared} {each.score}")
 }
 
