@@ -17,7 +17,9 @@ pub data Comparison {
   queue: List<Dispute>,
 }
 
-pub data Replacement { building: Size, pair: Size }
+// `successor` is the kept building that takes this one's place. A duplicate always has one, but a
+// building that a reviewer drops has none if no kept one shares its ground.
+pub data Replacement { building: Size, successor: Size? }
 
 pub spec fn Comparison.appearances(self, building: Int) -> Int {
   @kept.count(each => each == building)
@@ -62,15 +64,16 @@ pub fn compare(
 
   // A building is only replaced by its match, which is kept.
   claim every each in result.replaced {
-    matching.is_match(buildings, result.pairs, threshold, each.pair)
-      and result.pairs[each.pair].involves(each.building)
-      and result.kept.has(result.pairs[each.pair].partner_of(each.building))
+    each.successor is some(successor)
+      and matching.are_matched(buildings, result.pairs, threshold, each.building, successor)
+      and result.kept.has(successor)
   }
 
   // Of two duplicates, it's the chosen volunteer's that is kept.
   claim every each in result.replaced {
     buildings[each.building].source != keep
-      and buildings[result.pairs[each.pair].partner_of(each.building)].source == keep
+      and each.successor is some(successor)
+      and buildings[successor].source == keep
   }
 
   // Slivers are only made to join where they'd be merged, and with an area of 0 there are none.
@@ -120,8 +123,11 @@ pub fn compare(
   }
 
   claim every each in result.replaced {
-    pair = result.pairs[each.pair]
-    share_ground(buildings[pair.one].outline, buildings[pair.other].outline)
+    each.successor is some(successor)
+      and share_ground(
+        buildings[min(each.building, successor)].outline,
+        buildings[max(each.building, successor)].outline,
+      )
   }
 
   claim result.is_consistent(buildings.size)
@@ -137,13 +143,9 @@ pub fn compare(
   sorting = fates.sort_buildings(buildings, pairs, threshold, keep, sliver)
   var queue = list_disputes(buildings, pairs, sorting, threshold)
   rank(edit queue)
-  Comparison {
-    pairs,
-    sorting,
-    kept: list_kept(sorting.fates),
-    replaced: list_replaced(sorting.fates),
-    queue,
-  }
+  kept = list_kept(sorting.fates)
+  replaced = list_replaced(pairs, sorting.fates)
+  Comparison { pairs, sorting, kept, replaced, queue }
 }
 
 fn list_kept(all_fates: [Fate]) -> List<Size> {
@@ -164,16 +166,21 @@ fn list_kept(all_fates: [Fate]) -> List<Size> {
   kept
 }
 
-fn list_replaced(all_fates: [Fate]) -> List<Replacement> {
+fn list_replaced(pairs: [Overlap], all_fates: [Fate]) -> List<Replacement> {
   claim every building, fate in all_fates {
     result.count(each => each.building == building) == if fate is :replaced(_) { 1 } else { 0 }
   }
 
-  claim every each in result { all_fates.get(each.building) == :replaced(each.pair) }
+  claim every each in result {
+    all_fates.get(each.building) is some(:replaced(at))
+      and pairs.get(at) is some(pair)
+      and each.successor == pair.partner_of(each.building)
+  }
 
   var replaced = List<Replacement>()
   for building, fate in all_fates {
-    if fate is :replaced(pair) { replaced.push(Replacement { building, pair }) }
+    :replaced(at) = fate else continue
+    replaced.push(Replacement { building, successor: pairs[at].partner_of(building) })
   }
 
   replaced

@@ -60,9 +60,9 @@ fn expect_as_in_model(
     pair => compared.kept.has(pair.one) and compared.kept.has(pair.other)
   )
   expect compared.kept.map(at => Int(at)) == expected.kept
-  expect compared.replaced.map(each => {
-    (Int(each.building), Int(compared.pairs[each.pair].partner_of(each.building)))
-  }) == expected.replaced_by
+  expect compared.replaced.map(
+    each => "{each.building} {each.successor else panic("no successor")}"
+  ) == expected.replaced_by.map(((building, successor)) => "{building} {successor}")
 
   expect compared.queue.map(each => "{each.members} {each.kind.name} {each.disputed}")
     == expected.queue.map(each => "{each.members} {each.kind} {each.disputed}")

@@ -19,6 +19,21 @@ pub spec fn is_match(
     and is_sole_best(pairs, at, pair.other)
 }
 
+// The two buildings are each other's match.
+pub spec fn are_matched(
+  buildings: [Building],
+  pairs: [Overlap],
+  threshold: Threshold,
+  building: Int,
+  partner: Int,
+) -> Bool {
+  any at, pair in pairs {
+    is_match(buildings, pairs, threshold, at)
+      and pair.involves(building)
+      and pair.partner_of(building) == partner
+  }
+}
+
 pub spec fn is_sole_best(pairs: [Overlap], at: Int, building: Int) -> Bool {
   0 <= at < pairs.size and every rival in 0..pairs.size {
     if rival != at and pairs[rival].involves(building) {

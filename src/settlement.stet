@@ -1,7 +1,7 @@
 // Applies a reviewer's verdicts to the queue. A group leaves it whole, or not at all.
 import ./disputes { Dispute }
 import ./overlaps { Overlap, are_pairs_of }
-import ./comparison { Comparison, times_queued }
+import ./comparison { Comparison, Replacement, times_queued }
 
 // What the reviewer decided for one queued building.
 pub type Verdict = keep | drop
@@ -12,14 +12,11 @@ pub type Verdict = keep | drop
 pub data Settlement {
   verdicts: List<Verdict?>,
   kept: List<Size>,
-  replaced: List<Removal>,
+  replaced: List<Replacement>,
   queue: List<Dispute>,
   settled: List<Dispute>,
   held_back: List<List<Overlap>>,
 }
-
-// A dropped building has no successor if no kept one shares its ground.
-pub data Removal { building: Size, successor: Size? }
 
 pub spec fn Settlement.appearances(self, building: Int) -> Int {
   @kept.count(each => each == building)
@@ -76,11 +73,11 @@ spec fn names_successor(
   pairs: [Overlap],
   groups: [Size],
   verdicts: [Verdict?],
-  removal: Removal,
+  replacement: Replacement,
 ) -> Bool {
   opaque
-  dropped = removal.building
-  successor = removal.successor
+  dropped = replacement.building
+  successor = replacement.successor
     else return every pair in pairs { not is_candidate(groups, verdicts, pair, dropped) }
   any best in pairs {
     is_candidate(groups, verdicts, best, dropped)
@@ -156,16 +153,12 @@ spec fn is_explained(
   compared: Comparison,
   verdicts: [Verdict?],
   settled: [Dispute],
-  removal: Removal,
+  replacement: Replacement,
 ) -> Bool {
-  (any each in compared.replaced {
-    each.building == removal.building
-      and compared.pairs.get(each.pair) is some(pair)
-      and removal.successor == pair.partner_of(each.building)
-  })
-    or (is_member(settled, removal.building)
-      and verdicts.get(removal.building) is some(some(:drop))
-      and names_successor(compared.pairs, compared.sorting.groups, verdicts, removal))
+  compared.replaced.has(replacement)
+    or (is_member(settled, replacement.building)
+      and verdicts.get(replacement.building) is some(some(:drop))
+      and names_successor(compared.pairs, compared.sorting.groups, verdicts, replacement))
 }
 
 // Returns the groups that stay queued, those that are settled, and the clashes of those held back.
@@ -343,7 +336,7 @@ fn list_replaced(
   pairs_of: [List<Size>],
   verdicts: [Verdict?],
   settled: [Dispute],
-) -> List<Removal> {
+) -> List<Replacement> {
   proved require every building, own in pairs_of { are_pairs_of(building, compared.pairs, own) }
   claim every building, verdict in verdicts {
     result.count(each => each.building == building)
@@ -353,11 +346,6 @@ fn list_replaced(
 
   claim every each in result { is_explained(compared, verdicts, settled, each) }
 
-  duplicates = compared.replaced.map(each => {
-    successor = compared.pairs[each.pair].partner_of(each.building)
-    Removal { building: each.building, successor }
-  })
-
   dropped = members_with(:drop, verdicts, settled).map(building => {
     successor = find_successor(
       compared.pairs,
@@ -366,10 +354,10 @@ fn list_replaced(
       verdicts,
       building,
     )
-    Removal { building, successor }
+    Replacement { building, successor }
   })
 
-  (duplicates + dropped).sorted_by(each => each.building)
+  (compared.replaced + dropped).sorted_by(each => each.building)
 }
 
 fn members_with(wanted: Verdict, verdicts: [Verdict?], groups: [Dispute]) -> List<Size> {
@@ -400,7 +388,7 @@ fn find_successor(
   building: Size,
 ) -> Size? {
   proved require are_pairs_of(building, pairs, own)
-  claim names_successor(pairs, groups, verdicts, Removal { building, successor: result })
+  claim names_successor(pairs, groups, verdicts, Replacement { building, successor: result })
 
   var best: Size? = none
   for done, at in own {
