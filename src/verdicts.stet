@@ -1,5 +1,5 @@
 // Checks a sheet's rows against the comparison, and works out the verdict on each building.
-import ./fates { Sorting }
+import ./fates { Fate, Sorting }
 import ./grid { Coordinate }
 import ./layer { Building, Source }
 import ./settlement { Verdict }
@@ -20,11 +20,9 @@ table parse_decision(lower_case: Str) -> Decision? {
 // A row as it was understood. `building` is a position in the list that was compared.
 data Entry { row: Row, building: Size?, decision: Decision? }
 
-// The volunteers that rows have chosen for each queued group.
-type Sides = Set<(Size, Source)>
-
-// A volunteer, for the rows of one group that have one rank. Groups may have joined since the sheet
-// was written, so only its ranks show which buildings the reviewer judged together.
+// A volunteer whom the reviewer chose, for the rows of one group that have one rank. Groups may
+// have joined since the sheet was written, so only its ranks show which buildings were judged
+// together.
 data Choice { group: Size, rank: Text, source: Source }
 
 // `verdicts` is just what the sheet says, and no row of it is broken.
@@ -121,13 +119,23 @@ spec fn reaches(chooser: Entry, entry: Entry, sorting: Sorting) -> Bool {
     and chooser.row.rank == entry.row.rank
 }
 
-spec fn is_chosen(entries: [Entry], sorting: Sorting, group: Size, source: Source) -> Bool {
-  any entry in entries {
-    entry.decision == :side(source)
-      and entry.building is some(at)
-      and sorting.groups.get(at) == group
-      and sorting.fates.get(at) == :queued
+// `choices` has, for each row's group and rank, just the volunteers whose choice reaches that row.
+spec fn are_the_choices(entries: [Entry], sorting: Sorting, choices: Set<Choice>) -> Bool {
+  every entry in entries {
+    every source: Source {
+      if entry.building is some(at) and sorting.groups.get(at) is some(group) {
+        choices.has(entry.choice(group, source)) == is_reached(entry, entries, sorting, source)
+      }
+    }
   }
+}
+
+spec fn is_chosen(choices: Set<Choice>, group: Size, source: Source) -> Bool {
+  any choice in choices { choice.group == group and choice.source == source }
+}
+
+spec fn has_both(choices: Set<Choice>, group: Size) -> Bool {
+  is_chosen(choices, group, :first) and is_chosen(choices, group, :second)
 }
 
 // Among the rows of the choice's group and rank, one of that volunteer's doesn't say drop.
@@ -154,16 +162,29 @@ pub fn from_sheet(filled: Sheet, buildings: [Building], sorting: Sorting) -> Lis
   claim if succeeds { keep_the_chosen(filled, buildings, sorting.groups, result) }
 
   entries = list_entries(filled.rows, buildings)
-  sides = list_sides(entries, sorting)
-  faults = filled.faults + list_faults(entries, buildings, sorting, sides)
+  choices = list_choices(entries, sorting)
+  faults = filled.faults
+    + unknown_decisions(entries)
+    + unknown_buildings(entries)
+    + repeated_buildings(entries, buildings.size)
+    + unqueued_decisions(entries, sorting.fates)
+    + faulty_choices(entries, buildings, sorting, choices)
+    + wrong_corners(entries, buildings)
   if not faults.is_empty() {
+    // The sort is stable, so one row's faults stay in the order above.
     fail BadSheet { faults: faults.sorted_by(fault => fault.row) }
   }
 
-  list_verdicts(entries, buildings, sorting)
+  list_verdicts(entries, buildings, sorting, choices)
 }
 
-fn list_verdicts(entries: [Entry], buildings: [Building], sorting: Sorting) -> List<Verdict?> {
+fn list_verdicts(
+  entries: [Entry],
+  buildings: [Building],
+  sorting: Sorting,
+  choices: Set<Choice>,
+) -> List<Verdict?> {
+  proved require are_the_choices(entries, sorting, choices)
   proved require every entry in entries {
     entry.decision is not none
       and entry.building is some(at)
@@ -172,7 +193,6 @@ fn list_verdicts(entries: [Entry], buildings: [Building], sorting: Sorting) -> L
 
   claim result.size == buildings.size and follows(entries, buildings, sorting, result)
 
-  choices = list_choices(entries, sorting)
   var verdicts = List<Verdict?>.filled(buildings.size, none)
   for done, entry in entries {
     invariant every earlier in entries[..done] {
@@ -215,52 +235,13 @@ fn list_entries(rows: [Row], buildings: [Building]) -> List<Entry> {
   })
 }
 
-fn list_sides(entries: [Entry], sorting: Sorting) -> Sides {
-  claim every group: Size {
-    every source: Source {
-      result.has((group, source)) == is_chosen(entries, sorting, group, source)
-    }
-  }
-
-  var sides = Sides()
-  for entry in entries {
-    (some(at), some(:side(source))) = (entry.building, entry.decision) else continue
-    if sorting.fates[at] is :queued { sides.add((sorting.groups[at], source)) }
-  }
-
-  sides
-}
-
-fn has_both(sides: Sides, group: Size) -> Bool {
-  sides.has((group, :first)) and sides.has((group, :second))
-}
-
 fn list_choices(entries: [Entry], sorting: Sorting) -> Set<Choice> {
-  claim every entry in entries {
-    every source: Source {
-      if entry.building is some(at) and sorting.groups.get(at) is some(group) {
-        result.has(entry.choice(group, source)) == is_reached(entry, entries, sorting, source)
-      }
-    }
-  }
+  claim are_the_choices(entries, sorting, result)
 
   var choices = Set<Choice>()
   for entry in entries {
     (some(at), some(:side(source))) = (entry.building, entry.decision) else continue
     if sorting.fates[at] is :queued { choices.add(entry.choice(sorting.groups[at], source)) }
-  }
-
-  choices
-}
-
-// Returns the choices that would keep a building, whether or not any row makes them.
-fn list_sound_choices(entries: [Entry], buildings: [Building], groups: [Size]) -> Set<Choice> {
-  claim every choice in result { would_keep_one(choice, entries, buildings, groups) }
-
-  var choices = Set<Choice>()
-  for entry in entries {
-    at = entry.building else continue
-    if entry.decision != :own(:drop) { choices.add(entry.choice(groups[at], buildings[at].source)) }
   }
 
   choices
@@ -277,34 +258,33 @@ fn verdict_on(entry: Entry, source: Source, group: Size, choices: Set<Choice>) -
   if source == chosen { :keep } else { :drop }
 }
 
-fn list_faults(
-  entries: [Entry],
-  buildings: [Building],
-  sorting: Sorting,
-  sides: Sides,
-) -> List<Fault> {
+fn unknown_decisions(entries: [Entry]) -> List<Fault> {
+  claim if result.is_empty() {
+    every entry in entries { entry.decision is not none }
+  }
+
+  entries.filter(entry => entry.decision is none).map(entry => {
+    entry.fault("the decision \"{entry.row.decision}\" isn't keep, drop, first or second")
+  })
+}
+
+fn unknown_buildings(entries: [Entry]) -> List<Fault> {
+  claim if result.is_empty() {
+    every entry in entries { entry.building is not none }
+  }
+
+  unknown = entries.filter(entry => entry.building is none)
+  unknown.map(entry => entry.fault("the building is in neither file"))
+}
+
+fn repeated_buildings(entries: [Entry], building_count: Size) -> List<Fault> {
   claim if result.is_empty() {
     every entry in entries {
-      entry.decision is not none
-        and entry.building is some(at)
-        and entries.count(each => each.building == at) == 1
-        and if entry.decision is some(:side(_)) {
-          at < sorting.groups.size and not has_both(sides, sorting.groups[at])
-        }
+      if entry.building is some(at) { entries.count(each => each.building == at) == 1 }
     }
   }
 
-  claim if result.is_empty() {
-    every entry in entries {
-      if entry.building is some(at) and entry.decision is some(:side(source)) {
-        choice = entry.choice(sorting.groups[at], source)
-        sorting.fates.get(at) == :queued
-          and would_keep_one(choice, entries, buildings, sorting.groups)
-      }
-    }
-  }
-
-  var times_listed = List.filled(buildings.size, 0)
+  var times_listed = List.filled(building_count, 0)
   for entry in entries {
     if entry.building is some(at) { times_listed[at] += 1 }
   }
@@ -315,60 +295,108 @@ fn list_faults(
     }
   }
 
-  sound_choices = list_sound_choices(entries, buildings, sorting.groups)
-  entries.flat_map(entry => entry.faults(buildings, sorting, sides, sound_choices, times_listed))
+  repeated = entries.filter(entry => entry.building is some(at) and times_listed[at] > 1)
+  repeated.map(entry => entry.fault("the building is listed more than once"))
 }
 
-fn Entry.faults(
-  self,
-  buildings: [Building],
-  sorting: Sorting,
-  sides: Sides,
-  sound_choices: Set<Choice>,
-  times_listed: [Int],
-) -> List<Fault> {
+fn unqueued_decisions(entries: [Entry], all_fates: [Fate]) -> List<Fault> {
   claim if result.is_empty() {
-    @decision is not none
-      and @building is some(at)
-      and at < times_listed.size
-      and times_listed[at] <= 1
-      and if @decision is some(:side(_)) {
-        at < sorting.groups.size and not has_both(sides, sorting.groups[at])
-      }
-  }
-
-  claim if result.is_empty() and @building is some(at) and @decision is some(:side(source)) {
-    sorting.fates.get(at) == :queued
-      and sorting.groups.get(at) is some(group)
-      and sound_choices.has(@choice(group, source))
-  }
-
-  var faults = List<Fault>()
-  if @decision is none {
-    faults.push(@fault("the decision \"{@row.decision}\" isn't keep, drop, first or second"))
-  }
-
-  at = @building else return faults + [@fault("the building is in neither file")]
-  if times_listed[at] > 1 { faults.push(@fault("the building is listed more than once")) }
-  if @decision != :blank and sorting.fates[at] is not :queued {
-    faults.push(@fault("the building isn't queued, so it can't have a decision"))
-  } else if @decision is some(:side(source)) {
-    group = sorting.groups[at]
-    if has_both(sides, group) {
-      faults.push(@fault("the building's group has both first and second"))
-    } else if not sound_choices.has(@choice(group, source)) {
-      reason = "the decision would keep none of the {source.name} volunteer's buildings, "
-        + "since those with this group and rank say drop, or there are none"
-      faults.push(@fault(reason))
+    every entry in entries {
+      if entry.building is some(at) and entry.decision != :blank { all_fates.get(at) == :queued }
     }
   }
 
-  corner = buildings[at].outline.first_corner
-  if not (is_empty_or(@row.x, corner.x) and is_empty_or(@row.y, corner.y)) {
-    faults.push(@fault("x and y don't fit the building, which starts at {corner.x},{corner.y}"))
+  unqueued = entries.filter(entry => {
+    entry.building is some(at) and entry.decision != :blank and all_fates[at] is not :queued
+  })
+
+  unqueued.map(entry => entry.fault("the building isn't queued, so it can't have a decision"))
+}
+
+// Lists the rows whose first or second is contradicted in their group, or would keep nothing.
+fn faulty_choices(
+  entries: [Entry],
+  buildings: [Building],
+  sorting: Sorting,
+  choices: Set<Choice>,
+) -> List<Fault> {
+  claim if result.is_empty() {
+    every entry in entries {
+      if entry.building is some(at)
+          and entry.decision is some(:side(source))
+          and sorting.fates.get(at) == :queued {
+        sorting.groups.get(at) is some(group)
+          and not has_both(choices, group)
+          and if choices.has(entry.choice(group, source)) {
+            would_keep_one(entry.choice(group, source), entries, buildings, sorting.groups)
+          }
+      }
+    }
+  }
+
+  with_both = groups_with_both(choices)
+  keeping_none = choices_that_keep_none(choices, entries, buildings, sorting.groups)
+  var faults = List<Fault>()
+  for entry in entries {
+    (some(at), some(:side(source))) = (entry.building, entry.decision) else continue
+    if sorting.fates[at] is not :queued { continue }
+
+    group = sorting.groups[at]
+    if with_both.has(group) {
+      faults.push(entry.fault("the building's group has both first and second"))
+    } else if keeping_none.has(entry.choice(group, source)) {
+      reason = "the decision would keep none of the {source.name} volunteer's buildings, "
+        + "since those with this group and rank say drop, or there are none"
+      faults.push(entry.fault(reason))
+    }
   }
 
   faults
+}
+
+fn groups_with_both(choices: Set<Choice>) -> Set<Size> {
+  claim every group: Size { result.has(group) == has_both(choices, group) }
+
+  groups_choosing(:first, choices).intersection(groups_choosing(:second, choices))
+}
+
+fn groups_choosing(source: Source, choices: Set<Choice>) -> Set<Size> {
+  claim every group: Size { result.has(group) == is_chosen(choices, group, source) }
+
+  var groups = Set<Size>()
+  for choice in choices {
+    if choice.source == source { groups.add(choice.group) }
+  }
+
+  groups
+}
+
+// Strikes off each choice that reaches a row of its volunteer's which doesn't say drop.
+fn choices_that_keep_none(
+  take choices: Set<Choice>,
+  entries: [Entry],
+  buildings: [Building],
+  groups: [Size],
+) -> Set<Choice> {
+  claim every choice in old choices {
+    result.has(choice) or would_keep_one(choice, entries, buildings, groups)
+  }
+
+  for entry in entries {
+    at = entry.building else continue
+    if entry.decision == :own(:drop) { continue }
+    _ = choices.swap_remove(entry.choice(groups[at], buildings[at].source))
+  }
+
+  choices
+}
+
+fn wrong_corners(entries: [Entry], buildings: [Building]) -> List<Fault> {
+  entries.filter_map(entry => {
+    corner = buildings[try entry.building].outline.first_corner
+    if is_empty_or(entry.row.x, corner.x) and is_empty_or(entry.row.y, corner.y) { return none }
+    entry.fault("x and y don't fit the building, which starts at {corner.x},{corner.y}")
+  })
 }
 
 fn Entry.fault(self, reason: Str) -> Fault {

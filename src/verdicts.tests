@@ -103,6 +103,18 @@ test "every faulty row is listed, in order" {
     ]
 }
 
+test "a row's own faults are listed in one order" {
+  expect faults_in(["first/50-60,maybe,1", "first/50-60,", "first/mill,never"]) == [
+    `row 2 (first/50-60): the decision "maybe" isn't keep, drop, first or second`,
+    "row 2 (first/50-60): the building is listed more than once",
+    "row 2 (first/50-60): the building isn't queued, so it can't have a decision",
+    "row 2 (first/50-60): x and y don't fit the building, which starts at 50,0",
+    "row 3 (first/50-60): the building is listed more than once",
+    `row 4 (first/mill): the decision "never" isn't keep, drop, first or second`,
+    "row 4 (first/mill): the building is in neither file",
+  ]
+}
+
 test "x and y are compared as exact numbers, even for a building that isn't queued" {
   far = [block(:first, -50_000_000_000, 999_999_999_999_999_999, 0, grid.max_coordinate)]
   name = far[0].name()
