@@ -796,7 +796,7 @@ fn expect_review_as_in_model(
   }
 
   expected = street.expected_review(compared, rows)
-  warnings = expected.clashes.map(((one, other)) => {
+  warnings = expected.held_back_pairs.map(((one, other)) => {
     "footprints: held back: {name_of(drawn, one)} and {name_of(drawn, other)} overlap, "
       + "but both are to be kept\n"
   })

@@ -165,14 +165,14 @@ pub type Mark = no_row | blank | keep | drop | first | second
 pub data Row { mark: Mark, rank: Int = 0 }
 
 // `outcome` is where the buildings end up. `dropped` is those that the reviewer replaced, each with
-// what took its place, and `clashes` is the pairs that hold groups back.
+// what took its place, and `held_back_pairs` is the overlaps that hold groups back.
 pub data Reviewed {
   outcome: Outcome,
   words: List<Text>,
   dropped: List<(Int, Int?)> = [],
   settled: List<Entry> = [],
   held_back: Int = 0,
-  clashes: List<(Int, Int)> = [],
+  held_back_pairs: List<(Int, Int)> = [],
 }
 
 // Returns the buildings whose rows are faulty. `rows` has an item for each building.
@@ -204,14 +204,14 @@ fn Street.reviewed(self, compared: Outcome, rows: [Row], forbidden: [Pair]) -> R
   var after = Reviewed { outcome: Outcome { ..compared, queue: [] }, words }
   for entry in compared.queue {
     kept = entry.members.filter(at => words[at] == "keep")
-    clashes = compared.pairs.filter(pair => kept.has(pair.one) and kept.has(pair.other))
+    overlapping = compared.pairs.filter(pair => kept.has(pair.one) and kept.has(pair.other))
       + entry.members.flat_map(at => forbidden.filter(pair => pair.one == at or pair.other == at))
     if entry.members.any(at => words[at] == "") {
       after.outcome.queue.push(entry)
-    } else if not clashes.is_empty() {
+    } else if not overlapping.is_empty() {
       after.outcome.queue.push(entry)
       after.held_back += 1
-      for pair in clashes { after.clashes.push_unique((pair.one, pair.other)) }
+      for pair in overlapping { after.held_back_pairs.push_unique((pair.one, pair.other)) }
     } else {
       after.settled.push(entry)
       after.outcome.kept.extend(kept)

@@ -94,8 +94,8 @@ pub fn review_summary(outcome: Settlement) -> Text {
 
 // A sliver may hold back two groups, but it's only named once.
 pub fn held_back_warnings(buildings: [Building], outcome: Settlement) -> List<Text> {
-  clashes = Set.of(outcome.held_back.flatten().map(pair => (pair.one, pair.other)))
-  clashes.map(pair => {
+  pairs = Set.of(outcome.held_back.flatten().map(pair => (pair.one, pair.other)))
+  pairs.map(pair => {
     (one, other) = (buildings[pair.0].name(), buildings[pair.1].name())
     "held back: {one} and {other} overlap, but both are to be kept"
   })

@@ -1,4 +1,5 @@
-// Applies a reviewer's verdicts to the queue. A group leaves it whole, or not at all.
+// Applies a reviewer's verdicts to the queue. A group leaves it whole, or not at all. That takes
+// two steps: finding which groups are ready, and then which of those a sliver holds back.
 import ./disputes { Dispute }
 import ./overlaps { Overlap, are_pairs_of }
 import ./comparison { Comparison, Replacement, times_queued }
@@ -18,6 +19,16 @@ pub data Settlement {
   held_back: List<List<Overlap>>,
 }
 
+// How a queued group stands by itself, before any sliver with another group is looked at.
+type Standing = unfinished | held_back(own_overlaps: List<Overlap>) | ready
+
+// The comparison's queue, divided into the three lists that a Settlement has.
+data Division {
+  queue: List<Dispute> = [],
+  settled: List<Dispute> = [],
+  held_back: List<List<Overlap>> = [],
+}
+
 pub spec fn Settlement.appearances(self, building: Int) -> Int {
   @kept.count(each => each == building)
     + @replaced.count(each => each.building == building)
@@ -32,7 +43,7 @@ spec fn is_to_be_kept(verdicts: [Verdict?], building: Int) -> Bool {
   verdicts.get(building) is some(some(:keep))
 }
 
-spec fn is_clash(groups: [Size], verdicts: [Verdict?], pair: Overlap) -> Bool {
+spec fn keeps_both_in_group(groups: [Size], verdicts: [Verdict?], pair: Overlap) -> Bool {
   groups.get(pair.one) == groups.get(pair.other)
     and is_to_be_kept(verdicts, pair.one)
     and is_to_be_kept(verdicts, pair.other)
@@ -41,7 +52,20 @@ spec fn is_clash(groups: [Size], verdicts: [Verdict?], pair: Overlap) -> Bool {
 // All of the group is decided, and no two of its buildings that are to be kept overlap.
 spec fn is_ready(compared: Comparison, verdicts: [Verdict?], members: [Size]) -> Bool {
   is_decided(verdicts, members) and every pair in compared.pairs {
-    if members.has(pair.one) { not is_clash(compared.sorting.groups, verdicts, pair) }
+    if members.has(pair.one) {
+      not keeps_both_in_group(compared.sorting.groups, verdicts, pair)
+    }
+  }
+}
+
+spec fn are_the_standings(
+  compared: Comparison,
+  verdicts: [Verdict?],
+  standings: [Standing],
+) -> Bool {
+  standings.size == compared.queue.size and every at, group in compared.queue {
+    (standings[at] is :ready) == is_ready(compared, verdicts, group.members)
+      and (standings[at] is :unfinished) == not is_decided(verdicts, group.members)
   }
 }
 
@@ -134,7 +158,9 @@ pub fn settle(compared: Comparison, verdicts: [Verdict?]) -> Settlement {
   claim every each in result.replaced { is_explained(compared, verdicts, result.settled, each) }
 
   pairs_of = overlaps.list_pairs_by_building(verdicts.size, compared.pairs)
-  (queue, settled, held_back) = divide_queue(compared, pairs_of, verdicts)
+  standings = find_ready(compared, pairs_of, verdicts)
+  Division { queue, settled, held_back } =
+    hold_back_for_slivers(compared, pairs_of, verdicts, standings)
   kept = list_kept(compared, verdicts, settled)
   prove every building in 0..verdicts.size {
     kept.has(building)
@@ -161,94 +187,25 @@ spec fn is_explained(
       and names_successor(compared.pairs, compared.sorting.groups, verdicts, replacement))
 }
 
-// Returns the groups that stay queued, those that are settled, and the clashes of those held back.
-fn divide_queue(
+// The first step. Returns the standing of each group in the queue.
+fn find_ready(
   compared: Comparison,
   pairs_of: [List<Size>],
   verdicts: [Verdict?],
-) -> (List<Dispute>, List<Dispute>, List<List<Overlap>>) {
+) -> List<Standing> {
   proved require every building, own in pairs_of { are_pairs_of(building, compared.pairs, own) }
-  proved require overlaps.are_among(compared.pairs, verdicts.size)
-  claim result.0
-    == compared.queue.filter(dispute => not can_settle(compared, verdicts, dispute.members))
-  claim result.1
-    == compared.queue.filter(dispute => can_settle(compared, verdicts, dispute.members))
-  claim result.2.size == result.0.count(dispute => is_decided(verdicts, dispute.members))
-  claim every building: Int {
-    times_queued(result.0, building) + times_queued(result.1, building)
-      == times_queued(compared.queue, building)
-  }
+  claim are_the_standings(compared, verdicts, result)
 
-  proposed = find_proposed(compared, pairs_of, verdicts)
-  var queue = List<Dispute>(), settled = List<Dispute>(), held_back = List<List<Overlap>>()
-  for done, dispute in compared.queue {
-    invariant settled
-      == compared.queue[..done].filter(each => can_settle(compared, verdicts, each.members))
-    invariant queue
-      == compared.queue[..done].filter(each => not can_settle(compared, verdicts, each.members))
+  compared.queue.map(group => {
+    if group.members.any(at => verdicts[at] is none) { return Standing.unfinished }
 
-    if dispute.members.any(at => verdicts[at] is none) {
-      queue.push(dispute)
-      continue
-    }
-
-    clashes = list_obstacles(compared, pairs_of, verdicts, proposed, dispute.members)
-    if clashes.is_empty() {
-      settled.push(dispute)
-    } else {
-      queue.push(dispute)
-      held_back.push(clashes)
-    }
-  }
-
-  (queue, settled, held_back)
-}
-
-// Returns, for each building, whether settling every group that's ready would merge it.
-fn find_proposed(compared: Comparison, pairs_of: [List<Size>], verdicts: [Verdict?]) -> List<Bool> {
-  proved require every building, own in pairs_of { are_pairs_of(building, compared.pairs, own) }
-  claim result.size == verdicts.size
-  claim every building, is_in in result { is_in == is_proposed(compared, verdicts, building) }
-
-  var proposed = List.filled(verdicts.size, false)
-  for building in compared.kept { proposed[building] = true }
-  for dispute in compared.queue {
-    if dispute.members.any(at => verdicts[at] is none) { continue }
-    if not list_clashes(compared, pairs_of, verdicts, dispute.members).is_empty() { continue }
-    for member in dispute.members {
-      if verdicts[member] == :keep { proposed[member] = true }
-    }
-  }
-
-  proposed
-}
-
-// Returns the overlaps that hold back a group that's all decided. If it has its own, only those.
-fn list_obstacles(
-  compared: Comparison,
-  pairs_of: [List<Size>],
-  verdicts: [Verdict?],
-  proposed: [Bool],
-  members: [Size],
-) -> List<Overlap> {
-  proved require every building, own in pairs_of { are_pairs_of(building, compared.pairs, own) }
-  proved require overlaps.are_among(compared.pairs, proposed.size), is_decided(verdicts, members)
-  proved require every building, is_in in proposed {
-    is_in == is_proposed(compared, verdicts, building)
-  }
-
-  claim result.is_empty() == can_settle(compared, verdicts, members)
-
-  own = list_clashes(compared, pairs_of, verdicts, members)
-  if own.is_empty() {
-    list_border_clashes(compared.pairs, pairs_of, proposed, members)
-  } else {
-    own
-  }
+    own_overlaps = list_own_overlaps(compared, pairs_of, verdicts, group.members)
+    if own_overlaps.is_empty() { :ready } else { :held_back(own_overlaps) }
+  })
 }
 
 // Returns the overlaps within the group in which both buildings are to be kept.
-fn list_clashes(
+fn list_own_overlaps(
   compared: Comparison,
   pairs_of: [List<Size>],
   verdicts: [Verdict?],
@@ -258,29 +215,101 @@ fn list_clashes(
   claim every pair in result {
     compared.pairs.has(pair)
       and members.has(pair.one)
-      and is_clash(compared.sorting.groups, verdicts, pair)
+      and keeps_both_in_group(compared.sorting.groups, verdicts, pair)
   }
 
   claim every pair in compared.pairs {
-    if members.has(pair.one) and is_clash(compared.sorting.groups, verdicts, pair) {
+    if members.has(pair.one) and keeps_both_in_group(compared.sorting.groups, verdicts, pair) {
       result.has(pair)
     }
   }
 
-  var clashes = List<Overlap>()
+  var found = List<Overlap>()
   for member in members {
     for at in pairs_of[member] {
       pair = compared.pairs[at]
       if pair.one != member or not pair.is_in_one_group(compared.sorting.groups) { continue }
-      if verdicts[pair.one] == :keep and verdicts[pair.other] == :keep { clashes.push(pair) }
+      if verdicts[pair.one] == :keep and verdicts[pair.other] == :keep { found.push(pair) }
     }
   }
 
-  clashes
+  found
+}
+
+// The second step. A group that's ready is settled, unless a sliver holds it back.
+fn hold_back_for_slivers(
+  compared: Comparison,
+  pairs_of: [List<Size>],
+  verdicts: [Verdict?],
+  standings: [Standing],
+) -> Division {
+  proved require every building, own in pairs_of { are_pairs_of(building, compared.pairs, own) }
+  proved require overlaps.are_among(compared.pairs, verdicts.size)
+  proved require are_the_standings(compared, verdicts, standings)
+  claim result.queue
+    == compared.queue.filter(dispute => not can_settle(compared, verdicts, dispute.members))
+  claim result.settled
+    == compared.queue.filter(dispute => can_settle(compared, verdicts, dispute.members))
+  claim result.held_back.size
+    == result.queue.count(dispute => is_decided(verdicts, dispute.members))
+  claim every building: Int {
+    times_queued(result.queue, building) + times_queued(result.settled, building)
+      == times_queued(compared.queue, building)
+  }
+
+  proposed = find_proposed(compared, verdicts, standings)
+  var division = Division {}
+  for at, group in compared.queue {
+    invariant division.settled
+      == compared.queue[..at].filter(each => can_settle(compared, verdicts, each.members))
+    invariant division.queue
+      == compared.queue[..at].filter(each => not can_settle(compared, verdicts, each.members))
+    invariant division.held_back.size
+      == division.queue.count(each => is_decided(verdicts, each.members))
+
+    match standings[at] {
+      :unfinished => division.queue.push(group)
+      :held_back(own_overlaps) => division.hold_back(group, own_overlaps)
+      :ready => {
+        slivers = list_merged_slivers(compared.pairs, pairs_of, proposed, group.members)
+        prove slivers.is_empty() == can_settle(compared, verdicts, group.members)
+        if slivers.is_empty() {
+          division.settled.push(group)
+        } else {
+          division.hold_back(group, slivers)
+        }
+      }
+    }
+  }
+
+  division
+}
+
+fn Division.hold_back(edit self, take group: Dispute, take pairs: List<Overlap>) {
+  @queue.push(group)
+  @held_back.push(pairs)
+}
+
+// Returns, for each building, whether settling every group that's ready would merge it.
+fn find_proposed(compared: Comparison, verdicts: [Verdict?], standings: [Standing]) -> List<Bool> {
+  proved require are_the_standings(compared, verdicts, standings)
+  claim result.size == verdicts.size
+  claim every building, is_in in result { is_in == is_proposed(compared, verdicts, building) }
+
+  var proposed = List.filled(verdicts.size, false)
+  for building in compared.kept { proposed[building] = true }
+  for at, group in compared.queue {
+    if standings[at] is not :ready { continue }
+    for member in group.members {
+      if verdicts[member] == :keep { proposed[member] = true }
+    }
+  }
+
+  proposed
 }
 
 // Returns the slivers by which a group that's ready would overlap another in the merged layer.
-fn list_border_clashes(
+fn list_merged_slivers(
   pairs: [Overlap],
   pairs_of: [List<Size>],
   proposed: [Bool],
@@ -302,23 +331,23 @@ fn list_border_clashes(
     }
   }
 
-  var clashes = List<Overlap>()
+  var found = List<Overlap>()
   for done, member in members {
     invariant every pair in pairs {
       if (members[..done].has(pair.one) or members[..done].has(pair.other))
           and proposed.get(pair.one) == true
           and proposed.get(pair.other) == true {
-        clashes.has(pair)
+        found.has(pair)
       }
     }
 
     for at in pairs_of[member] {
       pair = pairs[at]
-      if proposed[pair.one] and proposed[pair.other] { clashes.push(pair) }
+      if proposed[pair.one] and proposed[pair.other] { found.push(pair) }
     }
   }
 
-  clashes
+  found
 }
 
 fn list_kept(compared: Comparison, verdicts: [Verdict?], settled: [Dispute]) -> List<Size> {

@@ -19,7 +19,7 @@ fn Settlement.successors(self) -> List<(Size, Size?)> {
   @replaced.map(each => (each.building, each.successor))
 }
 
-fn Settlement.clashes(self) -> List<List<(Size, Size)>> {
+fn Settlement.held_back_pairs(self) -> List<List<(Size, Size)>> {
   @held_back.map(pairs => pairs.map(pair => (pair.one, pair.other)))
 }
 
@@ -57,7 +57,7 @@ test "a group that keeps overlapping buildings is held back, with each such pair
   held = settled_as(town(), "k-k-d-kk")
   expect held.kept == [0, 1, 3]
   expect held.queue.map(each => each.members) == [[2, 6, 7]]
-  expect held.clashes() == [[(2, 6), (2, 7)]]
+  expect held.held_back_pairs() == [[(2, 6), (2, 7)]]
 }
 
 test "a successor shares the most area, whatever its score and whoever drew it" {
@@ -83,21 +83,21 @@ fn two_conflicts() -> List<Building> { beside_new() + [house(:second, 19, 29)] }
 test "a group is held back by a sliver with a building that the comparison kept" {
   held = settled_as(beside_new(), "d-k", sliver: 10)
   expect held.kept == [1]
-  expect held.clashes() == [[(1, 2)]]
+  expect held.held_back_pairs() == [[(1, 2)]]
 }
 
 test "two groups that each keep one side of a sliver are both held back" {
   held = settled_as(two_conflicts(), "dkkd", sliver: 10)
   expect held.kept == []
-  expect held.clashes() == [[(1, 2)], [(1, 2)]]
+  expect held.held_back_pairs() == [[(1, 2)], [(1, 2)]]
 }
 
 test "a sliver with a group that stays queued anyway holds nothing back" {
   unfinished = settled_as(two_conflicts(), "dkk-", sliver: 10)
-  expect unfinished.kept == [2] and unfinished.clashes() == []
+  expect unfinished.kept == [2] and unfinished.held_back_pairs() == []
 
-  clashing = settled_as(two_conflicts(), "dkkk", sliver: 10)
-  expect clashing.kept == [2] and clashing.clashes() == [[(1, 3)]]
+  overlapping = settled_as(two_conflicts(), "dkkk", sliver: 10)
+  expect overlapping.kept == [2] and overlapping.held_back_pairs() == [[(1, 3)]]
 }
 
 test "a successor is never in another group" {
