@@ -27,6 +27,10 @@ pub spec fn Comparison.appearances(self, building: Int) -> Int {
     + times_queued(@queue, building)
 }
 
+pub spec fn Comparison.lists_each_once(self, count: Int) -> Bool {
+  every building in 0..count { @appearances(building) == 1 }
+}
+
 pub spec fn times_queued(queue: [Dispute], building: Int) -> Int {
   queue.sum(dispute => dispute.members.count(each => each == building))
 }
@@ -37,13 +41,6 @@ pub spec fn is_whole_group(groups: [Size], members: [Size]) -> Bool {
   members.size > 0
     and (every member in members { member < groups.size })
     and every building, group in groups { members.has(building) == (group == groups[members[0]]) }
-}
-
-// What settling the queue relies on, for a comparison of `count` buildings.
-pub spec fn Comparison.is_consistent(self, count: Int) -> Bool {
-  overlaps.are_among(@pairs, count)
-    and (every building in 0..count { @appearances(building) == 1 })
-    and every pair in @pairs { not @kept.has(pair.one) or not @kept.has(pair.other) }
 }
 
 pub spec fn is_most_disputed_first(queue: [Dispute]) -> Bool {
@@ -57,10 +54,11 @@ pub fn compare(
   sliver: SliverArea = 0,
 ) -> Comparison {
   // Every building appears once among the kept, replaced or queued.
-  claim every building in 0..buildings.size { result.appearances(building) == 1 }
+  claim result.lists_each_once(buildings.size)
 
   // The pairs that the claims below speak of are all the overlaps there are.
   claim overlaps.are_the_overlaps(buildings, result.pairs)
+  claim overlaps.are_among(result.pairs, buildings.size)
 
   // A building is only replaced by its match, which is kept.
   claim every each in result.replaced {
@@ -108,20 +106,11 @@ pub fn compare(
   }
 
   // No overlapping pair is left in the merged layer.
-  claim every pair in result.pairs {
-    not result.kept.has(pair.one) or not result.kept.has(pair.other)
-  }
+  claim overlaps.has_no_pair_within(result.pairs, result.kept)
 
   // The same two harms, said of the outlines alone: no ground is in the merged layer twice, and
   // no building gives way to one that stands beside it.
-  claim every one in result.kept {
-    every other in result.kept {
-      if one < other < buildings.size {
-        not share_ground(buildings[one].outline, buildings[other].outline)
-      }
-    }
-  }
-
+  claim overlaps.stand_apart(buildings, result.kept)
   claim every each in result.replaced {
     each.successor is some(successor)
       and share_ground(
@@ -129,8 +118,6 @@ pub fn compare(
         buildings[max(each.building, successor)].outline,
       )
   }
-
-  claim result.is_consistent(buildings.size)
 
   // The queue is in order, provided that there's memory enough to compare any two of its areas.
   claim if every a in result.queue {

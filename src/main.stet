@@ -6,7 +6,7 @@ import io
 import system
 import ./crs { is_same_grid }
 import ./layer { Building, Layer, Source }
-import ./overlaps { share_ground }
+import ./overlaps
 import ./report
 import ./comparison { Comparison }
 import ./settlement { Settlement, Verdict }
@@ -116,13 +116,7 @@ fn run(options: Options) {
 
   // Whatever the sheet says, no ground is in the merged layer twice.
   claim before report.files(buildings, _, outcome, _) {
-    every one in outcome.kept {
-      every other in outcome.kept {
-        if one < other < buildings.size {
-          not share_ground(buildings[one].outline, buildings[other].outline)
-        }
-      }
-    }
+    overlaps.stand_apart(buildings, outcome.kept)
   }
 
   // A group that's settled with first or second has a building of that volunteer's in the merged

@@ -30,10 +30,26 @@ pub spec fn are_among(overlaps: [Overlap], count: Int) -> Bool {
   every pair in overlaps { pair.other < count }
 }
 
+// No pair has both of its buildings among these positions.
+pub spec fn has_no_pair_within(overlaps: [Overlap], positions: [Size]) -> Bool {
+  every pair in overlaps { not positions.has(pair.one) or not positions.has(pair.other) }
+}
+
 // This is about any two outlines, however far apart, and doesn't depend on what a search finds.
 pub spec fn share_ground(a: Outline, b: Outline) -> Bool {
   opaque
   a.region.shared_area(b.region) returns _ and a.region.shared_area(b.region).is_positive()
+}
+
+// No two of the buildings at these positions share any ground.
+pub spec fn stand_apart(buildings: [Building], positions: [Size]) -> Bool {
+  every one in positions {
+    every other in positions {
+      if one < other < buildings.size {
+        not share_ground(buildings[one].outline, buildings[other].outline)
+      }
+    }
+  }
 }
 
 // `overlaps` has each two buildings that share ground, once, with their own area and score.

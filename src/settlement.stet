@@ -125,14 +125,14 @@ spec fn outranks(pair: Overlap, rival: Overlap, dropped: Int) -> Bool {
 }
 
 pub fn settle(compared: Comparison, verdicts: [Verdict?]) -> Settlement {
-  proved require compared.is_consistent(verdicts.size)
+  proved require compared.lists_each_once(verdicts.size)
+  proved require overlaps.are_among(compared.pairs, verdicts.size)
+  proved require overlaps.has_no_pair_within(compared.pairs, compared.kept)
   claim result.verdicts == verdicts
 
   // Whatever the verdicts, every building appears once, and no overlapping pair is merged.
   claim every building in 0..verdicts.size { result.appearances(building) == 1 }
-  claim every pair in compared.pairs {
-    not result.kept.has(pair.one) or not result.kept.has(pair.other)
-  }
+  claim overlaps.has_no_pair_within(compared.pairs, result.kept)
 
   // A group leaves the queue just when it can be settled, and both lists keep their order.
   claim result.settled
