@@ -1,6 +1,18 @@
 // Reads and compares the `crs` members by which GeoJSON names a grid.
 import json
 
+pub data DifferentGrids {}
+
+// Returns the crs for two files together, which is the first's if it has one. A file that names no
+// grid is taken on trust.
+pub fn common_crs(first: json.Tree?, second: json.Tree?) -> json.Tree? {
+  if first is some(one) and second is some(other) and not is_same_grid(one.root(), other.root()) {
+    fail DifferentGrids {}
+  }
+
+  first else second
+}
+
 // The collection, each feature and each geometry may have one. Returns the first, and fails if a
 // later one names another grid.
 pub fn read_crs(collection: json.Node) -> json.Tree? {
@@ -28,7 +40,7 @@ fn note_crs(object: json.Node, edit first: json.Tree?) {
 }
 
 // An EPSG code counts however it's written. Any other name has to be the same JSON.
-pub fn is_same_grid(one: json.Node, other: json.Node) -> Bool {
+fn is_same_grid(one: json.Node, other: json.Node) -> Bool {
   if epsg_code(one) is some(code) { return epsg_code(other) == code }
   one.equals(other)
 }

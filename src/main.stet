@@ -4,7 +4,7 @@ import cli
 import file_trees
 import io
 import system
-import ./crs { is_same_grid }
+import ./crs { common_crs }
 import ./layer { Building, Layer, Source }
 import ./overlaps
 import ./report
@@ -136,11 +136,10 @@ fn run(options: Options) {
   second = load(options.second.path(), options.second.text(), :second, edit problems)
   filled = if options.decisions is some(file) { load_sheet(file) } else { none }
   (some(a), some(b)) = (first, second) else fail Failure.bad_input(problems)
-  if a.crs is some(one) and b.crs is some(other) and not is_same_grid(one.root(), other.root()) {
+  crs = common_crs(a.crs, b.crs) catch _ {
     fail Failure.bad_input(["the files have different crs members, so they aren't on one grid"])
   }
 
-  crs = a.crs else b.crs
   buildings = a.buildings + b.buildings
   compared = comparison.compare(buildings, options.threshold, options.keep, options.sliver)
   outcome = settlement.settle(compared, read_verdicts(filled, buildings, compared))
