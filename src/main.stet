@@ -9,7 +9,7 @@ import ./layer { Building, Layer, Source }
 import ./overlaps
 import ./report
 import ./comparison { Comparison }
-import ./settlement { Settlement, Verdict }
+import ./settlement { Verdict }
 import ./sheet
 import ./slivers { SliverArea }
 import ./threshold { Threshold }
@@ -124,7 +124,8 @@ fn run(options: Options) {
   claim before report.files(buildings, _, outcome, _) {
     any read_verdicts(filled, _, _) returned _ {
       if filled is some(file) {
-        sheet.parse(file.contents) returns rows and merges_the_chosen(rows, buildings, outcome)
+        sheet.parse(file.contents) returns rows
+          and verdicts.merges_the_chosen(rows, buildings, outcome)
       }
     }
   }
@@ -144,15 +145,6 @@ fn run(options: Options) {
   compared = comparison.compare(buildings, options.threshold, options.keep, options.sliver)
   outcome = settlement.settle(compared, read_verdicts(filled, buildings, compared))
 
-  // Each choice keeps a building of its own group, and a group is settled whole.
-  prove every rows: sheet.Sheet {
-    if verdicts.keep_the_chosen(rows, buildings, compared.sorting.groups, outcome.verdicts) {
-      merges_the_chosen(rows, buildings, outcome)
-    }
-  } by {
-    chosen_are_merged(rows, buildings, compared.sorting.groups, outcome)
-  }
-
   save(options.out.path(), report.files(buildings, compared, outcome, crs)) catch e {
     fail Failure.write_failed("can't save {options.out.text()}: {e}")
   }
@@ -160,21 +152,6 @@ fn run(options: Options) {
   print_messages(report.held_back_warnings(buildings, outcome))
   Console.print(report.summary(buildings, compared, outcome))
   if filled is not none { Console.print(report.review_summary(outcome)) }
-}
-
-spec fn merges_the_chosen(filled: sheet.Sheet, buildings: [Building], outcome: Settlement) -> Bool {
-  opaque
-  every group in outcome.settled {
-    every member in group.members {
-      every source: Source {
-        if verdicts.chooses(filled, buildings, member, source) {
-          any at, building in buildings {
-            building.source == source and group.members.has(at) and outcome.kept.has(at)
-          }
-        }
-      }
-    }
-  }
 }
 
 // Returns none if the file has problems, which it adds to the list.
@@ -249,21 +226,4 @@ fn complain(exit_code: u8, messages: [Text]) -> u8 {
 
 fn print_messages(messages: [Text]) {
   for message in messages { Log.line("footprints: {system.unquoted_line(message)}") }
-}
-
-proof fn chosen_are_merged(
-  filled: sheet.Sheet,
-  buildings: [Building],
-  groups: [Size],
-  outcome: Settlement,
-) {
-  require verdicts.keep_the_chosen(filled, buildings, groups, outcome.verdicts)
-  require every group in outcome.settled { comparison.is_whole_group(groups, group.members) }
-  require every group in outcome.settled {
-    every at, verdict in outcome.verdicts {
-      if group.members.has(at) and verdict == :keep { outcome.kept.has(at) }
-    }
-  }
-
-  claim merges_the_chosen(filled, buildings, outcome)
 }

@@ -1,8 +1,9 @@
 // Checks a sheet's rows against the comparison, and works out the verdict on each building.
+import ./comparison
 import ./fates { Fate, Sorting }
 import ./grid { Coordinate }
 import ./layer { Building, Source }
-import ./settlement { Verdict }
+import ./settlement { Settlement, Verdict }
 import ./sheet { BadSheet, Fault, Row, Sheet }
 
 // What a row says: nothing, a verdict on its own building, or whose drawing of its group is right.
@@ -66,6 +67,45 @@ pub spec fn keep_the_chosen(
       }
     }
   }
+}
+
+// Wherever the sheet chooses a volunteer in a settled group, a building of theirs in that group is
+// merged.
+pub spec fn merges_the_chosen(filled: Sheet, buildings: [Building], outcome: Settlement) -> Bool {
+  opaque
+  every group in outcome.settled {
+    every member in group.members {
+      every source: Source {
+        if chooses(filled, buildings, member, source) {
+          any at, building in buildings {
+            building.source == source and group.members.has(at) and outcome.kept.has(at)
+          }
+        }
+      }
+    }
+  }
+}
+
+// Each choice keeps a building of its own group, and a group is settled whole.
+pub proof fn chosen_are_merged(
+  filled: Sheet,
+  buildings: [Building],
+  groups: [Size],
+  verdicts: [Verdict?],
+  outcome: Settlement,
+) {
+  about keep_the_chosen(filled, buildings, groups, verdicts),
+    merges_the_chosen(filled, buildings, outcome)
+
+  require keep_the_chosen(filled, buildings, groups, verdicts)
+  require every group in outcome.settled { comparison.is_whole_group(groups, group.members) }
+  require every group in outcome.settled {
+    every at, verdict in verdicts {
+      if group.members.has(at) and verdict == :keep { outcome.kept.has(at) }
+    }
+  }
+
+  claim merges_the_chosen(filled, buildings, outcome)
 }
 
 // Each row is obeyed, and a building with no row is undecided.
