@@ -1,14 +1,14 @@
 // The command: reads the two layers, compares them, applies any reviewer's decisions, and saves the
-// result as a new folder.
+// result as a new folder. The claims that tie those steps together are at the end of this file.
 import cli
 import file_trees
 import io
 import system
+import ./comparison { Comparison }
 import ./crs { common_crs }
 import ./layer { Building, Layer, Source }
 import ./overlaps
 import ./report
-import ./comparison { Comparison }
 import ./settlement { Verdict }
 import ./sheet
 import ./slivers { SliverArea }
@@ -43,10 +43,6 @@ data SheetFile { name: Text, contents: List<u8> }
 
 type Failure = bad_input(problems: List<Text>) | read_failed(Text) | write_failed(Text)
 
-// Nothing is written except by `save`, from `run`.
-claim never uses files except [io.read, save]
-claim never uses save except [run]
-
 fn main() -> u8 {
   claim if result == 0 { run never failed }
 
@@ -66,70 +62,6 @@ fn main() -> u8 {
 }
 
 fn run(options: Options) {
-  // What's compared is all that was read from the two files, by the user's own options.
-  claim before comparison.compare(buildings, threshold, keep, sliver) {
-    threshold == options.threshold
-      and keep == options.keep
-      and sliver == options.sliver
-      and any load(first_path, _, first_source, _) returned some(a) {
-        any load(second_path, _, second_source, _) returned some(b) {
-          first_path == options.first.path()
-            and second_path == options.second.path()
-            and first_source is :first
-            and second_source is :second
-            and identical(buildings, a.buildings + b.buildings)
-        }
-      }
-  }
-
-  // The verdicts are those of the user's sheet, if there is one.
-  claim before read_verdicts(filled, _, _) {
-    if options.decisions is some(named) {
-      any load_sheet(file) returned loaded { file.path() == named.path() and filled == loaded }
-    } else {
-      filled is none
-    }
-  }
-
-  claim before read_verdicts(_, listed, checked) {
-    any comparison.compare(buildings, _, _, _) returned compared {
-      identical(listed, buildings) and identical(checked, compared)
-    }
-  }
-
-  claim before settlement.settle(compared, given) {
-    any read_verdicts(_, _, checked) returned found {
-      identical(checked, compared) and found == given
-    }
-  }
-
-  // What's saved is that comparison as it was settled, and has each of those buildings once.
-  claim before save(_, files) {
-    any comparison.compare(buildings, _, _, _) returned compared {
-      any settlement.settle(given, _) returned outcome {
-        identical(given, compared)
-          and report.are_files_of(files, buildings, outcome)
-          and every building in 0..buildings.size { report.times_written(files, building) == 1 }
-      }
-    }
-  }
-
-  // Whatever the sheet says, no ground is in the merged layer twice.
-  claim before report.files(buildings, _, outcome, _) {
-    overlaps.stand_apart(buildings, outcome.kept)
-  }
-
-  // A group that's settled with first or second has a building of that volunteer's in the merged
-  // layer.
-  claim before report.files(buildings, _, outcome, _) {
-    any read_verdicts(filled, _, _) returned _ {
-      if filled is some(file) {
-        sheet.parse(file.contents) returns rows
-          and verdicts.merges_the_chosen(rows, buildings, outcome)
-      }
-    }
-  }
-
   claim if succeeds { save returned _ }
 
   var problems = List<Text>()
@@ -144,7 +76,6 @@ fn run(options: Options) {
   buildings = a.buildings + b.buildings
   compared = comparison.compare(buildings, options.threshold, options.keep, options.sliver)
   outcome = settlement.settle(compared, read_verdicts(filled, buildings, compared))
-
   save(options.out.path(), report.files(buildings, compared, outcome, crs)) catch e {
     fail Failure.write_failed("can't save {options.out.text()}: {e}")
   }
@@ -227,3 +158,78 @@ fn complain(exit_code: u8, messages: [Text]) -> u8 {
 fn print_messages(messages: [Text]) {
   for message in messages { Log.line("footprints: {system.unquoted_line(message)}") }
 }
+
+// The claims below are about the whole program. They follow the buildings from the user's files to
+// the saved folder, so that what's proved of each step holds of what's saved.
+
+// What's compared is all that was read from the two files, by the user's own options.
+claim before comparison.compare(buildings, threshold, keep, sliver) {
+  any cli.read<Options>(_, _, _, _, _) returned options {
+    threshold == options.threshold
+      and keep == options.keep
+      and sliver == options.sliver
+      and any load(first_path, _, first_source, _) returned some(a) {
+        any load(second_path, _, second_source, _) returned some(b) {
+          first_path == options.first.path()
+            and second_path == options.second.path()
+            and first_source is :first
+            and second_source is :second
+            and identical(buildings, a.buildings + b.buildings)
+        }
+      }
+  }
+}
+
+// The verdicts are those of the user's sheet, if there is one.
+claim before read_verdicts(filled, _, _) {
+  any cli.read<Options>(_, _, _, _, _) returned options {
+    if options.decisions is some(named) {
+      any load_sheet(file) returned loaded { file.path() == named.path() and filled == loaded }
+    } else {
+      filled is none
+    }
+  }
+}
+
+claim before read_verdicts(_, listed, checked) {
+  any comparison.compare(buildings, _, _, _) returned compared {
+    identical(listed, buildings) and identical(checked, compared)
+  }
+}
+
+claim before settlement.settle(compared, given) {
+  any read_verdicts(_, _, checked) returned found {
+    identical(checked, compared) and found == given
+  }
+}
+
+// What's saved is that comparison as it was settled, and has each of those buildings once.
+claim before save(_, files) {
+  any comparison.compare(buildings, _, _, _) returned compared {
+    any settlement.settle(given, _) returned outcome {
+      identical(given, compared)
+        and report.are_files_of(files, buildings, outcome)
+        and every building in 0..buildings.size { report.times_written(files, building) == 1 }
+    }
+  }
+}
+
+// Whatever the sheet says, no ground is in the merged layer twice.
+claim before report.files(buildings, _, outcome, _) {
+  overlaps.stand_apart(buildings, outcome.kept)
+}
+
+// A group that's settled with first or second has a building of that volunteer's in the merged
+// layer.
+claim before report.files(buildings, _, outcome, _) {
+  any read_verdicts(filled, _, _) returned _ {
+    if filled is some(file) {
+      sheet.parse(file.contents) returns rows
+        and verdicts.merges_the_chosen(rows, buildings, outcome)
+    }
+  }
+}
+
+// Nothing is written except by `save`, from `run`.
+claim never uses files except [io.read, save]
+claim never uses save except [run]

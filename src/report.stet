@@ -1,9 +1,9 @@
 // Turns a comparison and its settlement into the text of the six files and the messages.
 import csv
 import json
+import ./comparison { Comparison }
 import ./disputes { Dispute }
 import ./layer { Building, Member }
-import ./comparison { Comparison }
 import ./settlement { Settlement, Verdict }
 
 // `features` are those that a layer holds. A table has none.

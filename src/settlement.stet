@@ -1,8 +1,8 @@
 // Applies a reviewer's verdicts to the queue. A group leaves it whole, or not at all. That takes
 // two steps: finding which groups are ready, and then which of those a sliver holds back.
+import ./comparison { Comparison, Replacement, times_queued }
 import ./disputes { Dispute }
 import ./overlaps { Overlap, are_pairs_of }
-import ./comparison { Comparison, Replacement, times_queued }
 
 // What the reviewer decided for one queued building.
 pub type Verdict = keep | drop
