@@ -42,8 +42,12 @@ pub proof fn names_tell_buildings_apart(one: Building, other: Building) {
 // Every faulty feature is listed, so that they can all be mended before the next run.
 pub data BadLayer { problems: List<Text> }
 
+// `buildings` is only complete if there are no problems.
+data Features { buildings: List<Building>, problems: List<Text> }
+
 // `buildings` has one building for each feature in the file, and no two have the same id. No key
-// in the file is repeated.
+// in the file is repeated: `are_made_from` says so of each feature, so they're left out of the
+// rest.
 pub spec fn are_read_from(contents: [u8], source: Source, buildings: [Building]) -> Bool {
   opaque
   json.parse_with(contents, json_options) returns document
@@ -89,61 +93,62 @@ fn parse_collection(root: json.Node, source: Source) -> Layer {
     fail root.at("type").error("must be FeatureCollection")
   }
 
+  // The features are left out here because each is searched by itself, so that a repeated key in
+  // one is listed with its building.
   var problems = List<Text>()
   if describe_repeats(root, except: "features") is some(problem) { problems.push(problem) }
 
-  buildings = parse_features(root.at("features").items().list(), source, problems)
-  Layer { crs: read_crs(root), buildings }
+  features = parse_features(root.at("features").items().list(), source)
+  problems.append(features.problems)
+  if not problems.is_empty() { fail BadLayer { problems } }
+
+  Layer { crs: read_crs(root), buildings: features.buildings }
 }
 
-// Fails if any feature is faulty, or if the file already has `problems`.
-fn parse_features(
-  features: [json.Node],
-  source: Source,
-  take problems: List<Text>,
-) -> List<Building> {
-  claim if succeeds {
-    (old problems).is_empty() and are_made_from(features, source, result)
-  }
+fn parse_features(features: [json.Node], source: Source) -> Features {
+  claim if result.problems.is_empty() { are_made_from(features, source, result.buildings) }
 
-  var buildings = List<Building>(), ids = Set<Text>()
+  var buildings = List<Building>(), problems = List<Text>(), ids = Set<Text>()
   for at, feature in features {
     invariant if problems.is_empty() { are_made_from(features[..at], source, buildings) }
     invariant every building in buildings { ids.has(building.id) }
 
-    repeats = describe_repeats(feature)
-    id = parse_id(feature.at("id"), at) catch e {
+    var faults = List<Text>()
+    if describe_repeats(feature) is some(repeats) { faults.push(repeats) }
+
+    found_id: Text? = parse_id(feature.at("id"), at) catch e {
       problems.push(e.public_message())
-      if repeats is some(problem) { problems.push("building #{at + 1}: {problem}") }
-      continue
+      none
     }
 
-    if repeats is some(problem) { problems.push("building {id}: {problem}") }
-    if ids.has(id) {
-      problems.push("building {id}: an earlier building has the same id")
+    if found_id is some(id) {
+      if ids.has(id) { faults.push("an earlier building has the same id") }
+
+      ids.add(id)
+      buildings.push(parse_building(feature, source, id)) catch e {
+        faults.push(match e {
+          json.Error(error) => error.public_message()
+          outline.Flaw(flaw) => flaw.message
+        })
+      }
     }
 
-    ids.add(id)
-    buildings.push(parse_building(feature, source, id)) catch e {
-      problems.push(match e {
-        json.Error(error) => "building {id}: {error.public_message()}"
-        outline.Flaw(flaw) => "building {id}: {flaw.message}"
-      })
-    }
+    problems.append(faults.map(fault => "building {found_id else id_by_place(at)}: {fault}"))
   }
 
-  if not problems.is_empty() { fail BadLayer { problems } }
-  buildings
+  Features { buildings, problems }
 }
 
-// A feature with no id is called by its place in the file, counting from 1.
 fn parse_id(id: json.Node, at: Size) -> Text {
   match id.value() {
     :text(written) | :number(written) => written
-    :missing | :null => "#{at + 1}"
+    :missing | :null => id_by_place(at)
     else => fail id.error("must be a string or a number")
   }
 }
+
+// A feature with no id, or a faulty one, is called by its place in the file, counting from 1.
+fn id_by_place(at: Size) -> Text { "#{at + 1}" }
 
 fn parse_building(feature: json.Node, source: Source, id: Str) -> Building {
   claim if succeeds { result.source == source and result.id == id }
