@@ -1,14 +1,7 @@
+import ./geojson { collection, feature }
+
 const triangle = "[[0,0],[3,0],[0,3],[0,0]]"
 const repeats = "has a duplicate key in an object:"
-
-fn collection(features: [Text]) -> Text {
-  `{"type":"FeatureCollection","features":[` + features.join(",") + "]}"
-}
-
-fn feature(members: Str, coordinates: Str, kind: Str = "Polygon") -> Text {
-  geometry = json.object().text("type", kind).raw("coordinates", coordinates).finish()
-  `{"type":"Feature",` + members + `"geometry":` + geometry + "}"
-}
 
 fn problems_in(contents: Str) -> List<Text> {
   _ = parse(contents, :first) catch e { return e.problems }

@@ -4,6 +4,7 @@ import server/scenarios {
   CommandResult, check_all_or_nothing, check_concurrent, main_host, read_file, run_command,
   write_file,
 }
+import ./geojson { collection, feature_with, ids_and_labels, layer_of_blocks }
 import ./model { Mark, Outcome, Reviewed, Slight, Tenths }
 import ./sketches { Sketch, Village }
 
@@ -19,17 +20,15 @@ fn with_tool(scene: fn()) {
   )
 }
 
+fn contents_of(path: Str) -> Text { read_file(path) else panic("no such file") }
+
 fn ids_in(path: Str) -> List<Text> {
-  layer = json.parse(read_file(path) else panic("no such file"))
+  layer = json.parse(contents_of(path))
   layer.at("features").items().map(feature => feature.at("id").text())
 }
 
 fn refusal(exit_code: u8, messages: [Str]) -> CommandResult {
   CommandResult { exit_code, stderr: messages.map(message => "footprints: {message}\n").join("") }
-}
-
-fn empty_layer(crs: Str) -> Text {
-  `{"type":"FeatureCollection","features":[],"crs":` + crs + "}"
 }
 
 test "the example" with scenarios {
@@ -100,17 +99,16 @@ test "a repeated property is listed with its building, beside the other faults" 
 
 test "files on different grids are refused, and one file's grid is passed on" with scenarios {
   with_tool(() => {
-    write_file("north", empty_layer(`{"name":"north"}`))
-    write_file("south", empty_layer(`{"name":"south"}`))
+    write_file("north", collection([], crs: `{"name":"north"}`))
+    write_file("south", collection([], crs: `{"name":"south"}`))
     expect run_command("north south -o o")
       == refusal(1, ["the files have different crs members, so they aren't on one grid"])
     expect run_command("north north -o same").exit_code == 0
     expect run_command("ana south -o o").exit_code == 0
-    expect json.parse(read_file("o/merged.geojson") else "").at("crs").at("name").text() == "south"
+    expect json.parse(contents_of("o/merged.geojson")).at("crs").at("name").text() == "south"
     expect run_command("north ana -o n").exit_code == 0
     for name in ["merged", "replaced", "queued"] {
-      expect json.parse(read_file("n/{name}.geojson") else "").at("crs").json()
-        == `{"name":"north"}`
+      expect json.parse(contents_of("n/{name}.geojson")).at("crs").json() == `{"name":"north"}`
     }
   })
 }
@@ -119,8 +117,8 @@ fn named_crs(name: Str) -> Text { `{"type":"name","properties":{"name":"` + name
 
 test "one grid may be named in the short way and the long way" with scenarios {
   with_tool(() => {
-    write_file("short", empty_layer(named_crs("EPSG:32737")))
-    write_file("long", empty_layer(named_crs("urn:ogc:def:crs:EPSG::32737")))
+    write_file("short", collection([], crs: named_crs("EPSG:32737")))
+    write_file("long", collection([], crs: named_crs("urn:ogc:def:crs:EPSG::32737")))
     expect run_command("short long -o o").exit_code == 0
   })
 }
@@ -151,8 +149,8 @@ table Crs         | grid: Int | written: Str {
 test "two files are refused just when they name different grids" with scenarios {
   (one, other) = (each(Crs.all), each(Crs.all))
   with_tool(() => {
-    write_file("one", empty_layer(named_crs(one.written)))
-    write_file("two", empty_layer(named_crs(other.written)))
+    write_file("one", collection([], crs: named_crs(one.written)))
+    write_file("two", collection([], crs: named_crs(other.written)))
     expect run_command("one two -o o").exit_code == if one.grid == other.grid { 0 } else { 1 }
   })
 }
@@ -160,16 +158,16 @@ test "two files are refused just when they name different grids" with scenarios 
 // A file of two buildings has five objects that may have a crs. `named` is for each in turn.
 fn layer_naming(named: [Crs?]) -> Text {
   features = named[1..].chunks(2).map(own => {
-    geometry = object_with("Polygon", own[1]).raw("coordinates", "[[[0,0],[3,0],[0,3],[0,0]]]")
-    object_with("Feature", own[0]).object("geometry", geometry).finish()
+    geometry =
+      `{"type":"Polygon",` + crs_member(own[1]) + `"coordinates":[[[0,0],[3,0],[0,3],[0,0]]]}`
+    feature_with(crs_member(own[0]), geometry)
   })
 
-  object_with("FeatureCollection", named[0]).raw_list("features", features).finish()
+  collection(features, crs: named[0].map(grid => named_crs(grid.written)))
 }
 
-fn object_with(kind: Str, named: Crs?) -> json.Writer {
-  object = json.object().text("type", kind)
-  if named is some(grid) { object.raw("crs", named_crs(grid.written)) } else { object }
+fn crs_member(named: Crs?) -> Text {
+  if named is some(grid) { "\"crs\":{named_crs(grid.written)}," } else { "" }
 }
 
 test "wherever two grids are named, the run is refused, and one grid is passed on" with scenarios {
@@ -184,7 +182,7 @@ test "wherever two grids are named, the run is refused, and one grid is passed o
     is_one_grid = other.grid == Crs.short.grid
     expect run_command("one two -o o").exit_code == if is_one_grid { 0 } else { 1 }
     if is_one_grid {
-      expect json.parse(read_file("o/merged.geojson") else "").at("crs").json()
+      expect json.parse(contents_of("o/merged.geojson")).at("crs").json()
         == named_crs(Crs.short.written)
     }
   })
@@ -220,17 +218,6 @@ test "two runs at once don't mix their files" with scenarios {
   with_tool(() => check_concurrent("ana ben -o o", "ben ana -o o", busy: ["busy"]))
 }
 
-// Each building is the JSON of its id, then its left, bottom, right and top.
-fn layer_of_blocks(blocks: [(Str, Int, Int, Int, Int)]) -> Text {
-  features = blocks.map(((id, left, bottom, right, top)) => {
-    ring = [[left, bottom], [right, bottom], [right, top], [left, top], [left, bottom]]
-    geometry = json.object().text("type", "Polygon").put("coordinates", [ring])
-    json.object().text("type", "Feature").raw("id", id).object("geometry", geometry).finish()
-  })
-
-  json.object().text("type", "FeatureCollection").raw_list("features", features).finish()
-}
-
 fn write_town() {
   write_file("a", layer_of_blocks([
     (`"school"`, 0, 0, 20, 10),
@@ -256,7 +243,7 @@ fn run_with_sheet(contents: Str) -> CommandResult {
 fn six_files(folder: Str) -> List<Text> {
   layers = ["merged.geojson", "replaced.geojson", "queued.geojson"]
   (layers[..] + ["queue.csv", "overlaps.csv", "decisions.csv"]).map(name => {
-    read_file("{folder}/{name}") else panic("no such file")
+    contents_of("{folder}/{name}")
   })
 }
 
@@ -626,33 +613,21 @@ fn layer_of(drawn: [Sketch], source: Source) -> Text {
   var features = List<Text>()
   for at, sketch in drawn {
     if sketch.source != source { continue }
-    start = json.object()
-      .text("type", "Feature")
-      .int("id", at)
-      .object("properties", json.object().int("n", at))
-    features.push(start.raw("geometry", sketch.geometry_json()).finish())
+    features.push(feature_with("\"id\":{at},\"properties\":\{\"n\":{at}},", sketch.geometry_json()))
   }
 
-  json.object().text("type", "FeatureCollection").raw_list("features", features).finish()
+  collection(features)
 }
 
 fn name_of(drawn: [Sketch], at: Int) -> Text { "{drawn[at].source.name}/{at}" }
 
-fn features_in(path: Str) -> List<Text> {
-  layer = json.parse(read_file(path) else panic("no such file"))
-  layer.at("features").items().map(each => {
-    properties = each.at("properties").json().replace("\"", "").replace("review_", "")
-    "{each.at("id").text()} {properties} {each.at("geometry").json()}"
-  })
-}
+fn features_in(path: Str) -> List<Text> { ids_and_labels(contents_of(path), with_geometry: true) }
 
 fn expected_feature(drawn: [Sketch], at: Int, labels: Str) -> Text {
   "{name_of(drawn, at)} \{n:{at},source:{drawn[at].source.name}{labels}} {drawn[at].geometry_json()}"
 }
 
-fn rows_in(path: Str) -> List<Text> {
-  (read_file(path) else panic("no such file")).lines()[1..].map(row => "{row}")
-}
+fn rows_in(path: Str) -> List<Text> { contents_of(path).lines()[1..].map(row => "{row}") }
 
 fn expect_files(drawn: [Sketch], reviewed: Reviewed) {
   expected = reviewed.outcome

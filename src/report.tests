@@ -1,3 +1,4 @@
+import ./geojson { ids_and_labels }
 import ./street { house }
 import ./threshold
 
@@ -28,18 +29,15 @@ fn town() -> List<Building> {
   ]
 }
 
-fn ids_and_labels(name: Str, decided: [(Int, Verdict)] = []) -> List<Text> {
-  json.parse(contents_of(name, town(), none, decided)).at("features").items().map(each => {
-    "{each.at("id").text()} {each.at("properties").json().replace("\"", "").replace("review_", "")}"
-  })
+fn town_layer(name: Str, decided: [(Int, Verdict)] = []) -> List<Text> {
+  ids_and_labels(contents_of(name, town(), none, decided))
 }
 
 test "each building is in one layer, with its labels" {
-  expect ids_and_labels("merged.geojson")
+  expect town_layer("merged.geojson")
     == [`first/0-10 {source:first}`, `second/65-70 {source:second}`]
-  expect ids_and_labels("replaced.geojson")
-    == [`second/1-11 {source:second,replaced_by:first/0-10}`]
-  expect ids_and_labels("queued.geojson") == [
+  expect town_layer("replaced.geojson") == [`second/1-11 {source:second,replaced_by:first/0-10}`]
+  expect town_layer("queued.geojson") == [
     `first/50-60 {source:first,rank:1,kind:conflict}`,
     `second/55-65 {source:second,rank:1,kind:conflict}`,
     `first/20-40 {source:first,rank:2,kind:split}`,
@@ -77,16 +75,16 @@ test "the sheet has a row for each queued building" {
 
 test "a settled group leaves the queue, and the sheet keeps every verdict" {
   decided: List<(Int, Verdict)> = [(2, :drop), (6, :keep), (4, :keep)]
-  expect ids_and_labels("merged.geojson", decided) == [
+  expect town_layer("merged.geojson", decided) == [
     `first/0-10 {source:first}`,
     `second/55-65 {source:second,decision:keep}`,
     `second/65-70 {source:second}`,
   ]
-  expect ids_and_labels("replaced.geojson", decided) == [
+  expect town_layer("replaced.geojson", decided) == [
     `first/50-60 {source:first,replaced_by:second/55-65,decision:drop}`,
     `second/1-11 {source:second,replaced_by:first/0-10}`,
   ]
-  expect ids_and_labels("queued.geojson", decided) == [
+  expect town_layer("queued.geojson", decided) == [
     `first/20-40 {source:first,rank:1,kind:split}`,
     `second/20-30 {source:second,rank:1,kind:split}`,
     `second/30-40 {source:second,rank:1,kind:split}`,
@@ -104,7 +102,7 @@ test "a settled group leaves the queue, and the sheet keeps every verdict" {
 }
 
 test "a dropped building with no successor is replaced by null" {
-  expect ids_and_labels("replaced.geojson", [(2, :drop), (6, :drop)])[0]
+  expect town_layer("replaced.geojson", [(2, :drop), (6, :drop)])[0]
     == `first/50-60 {source:first,replaced_by:null,decision:drop}`
 }
 
