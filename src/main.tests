@@ -7,6 +7,7 @@ import server/scenarios {
 import ./geojson { collection, feature_with, ids_and_labels, layer_of_blocks }
 import ./model { Mark, Outcome, Reviewed, Slight, Tenths }
 import ./sketches { Sketch, Village }
+import ./summaries { Summary, one_conflict }
 
 const ana: [u8] = embed "../example/ana.geojson"
 const ben: [u8] = embed "../example/ben.geojson"
@@ -261,10 +262,8 @@ test "a sheet from a spreadsheet settles the whole queue" with scenarios {
         + " DROP ,,second/5,5,24\r\n,,,,\r\nSecond,,first/terrace,30,0\r\n,,second/2,30,0\r\n"
         + ",,\"second/3\",,\r\n,,second/4,46,0\r\n,,first/school,0,0\r\n"
     )
-    expect ran == CommandResult {
-      stdout: "10 buildings: 7 kept, 3 replaced, 0 queued\nnew buildings: 2\nduplicate pairs: 1\n"
-        + "drawn as several: 0\nconflicts: 0\nsettled by review: 2\nheld back: 0\n",
-    }
+    summary = Summary { buildings: 10, kept: 7, replaced: 3, new: 2, duplicates: 1 }
+    expect ran == summary.printed_with_sheet(settled: 2)
 
     expect ids_in("o/replaced.geojson") == ["first/terrace", "second/1", "second/5"]
     expect_no_work_lost(ran)
@@ -277,11 +276,19 @@ test "one group is held back, and another lacks a row" with scenarios {
     ran = run_with_sheet(
       "building,decision\nfirst/mill,keep\nsecond/5,keep\nfirst/terrace,first\nsecond/2,\nsecond/3,\n"
     )
-    expect ran == CommandResult {
-      stdout: "10 buildings: 3 kept, 1 replaced, 6 queued\nnew buildings: 2\nduplicate pairs: 1\n"
-        + "drawn as several: 1\nconflicts: 1\nsettled by review: 0\nheld back: 1\n",
-      stderr: "footprints: held back: first/mill and second/5 overlap, but both are to be kept\n",
+    summary = Summary {
+      buildings: 10,
+      kept: 3,
+      replaced: 1,
+      queued: 6,
+      new: 2,
+      duplicates: 1,
+      splits: 1,
+      conflicts: 1,
     }
+
+    expect ran
+      == summary.printed_with_sheet(settled: 0, held_back: 1, pairs: [("first/mill", "second/5")])
 
     expect rows_in("o/decisions.csv") == [
       "1,conflict,first/mill,0,20,keep",
@@ -312,10 +319,8 @@ test "a group may keep both volunteers' buildings, or none" with scenarios {
       "building,decision\n\"first/Plot 1, east\",first\nsecond/a,\nsecond/b,keep\n"
         + "first/truck,drop\nsecond/truck,drop\nfirst/barn,\nsecond/barn,\n"
     )
-    expect ran == CommandResult {
-      stdout: "7 buildings: 2 kept, 3 replaced, 2 queued\nnew buildings: 0\nduplicate pairs: 0\n"
-        + "drawn as several: 0\nconflicts: 1\nsettled by review: 2\nheld back: 0\n",
-    }
+    summary = Summary { buildings: 7, kept: 2, replaced: 3, queued: 2, conflicts: 1 }
+    expect ran == summary.printed_with_sheet(settled: 2)
 
     expect ids_in("o/merged.geojson") == ["first/Plot 1, east", "second/b"]
     expect_no_work_lost(ran)
@@ -382,25 +387,15 @@ fn write_short_row() {
   write_file("b", layer_of_blocks([("1", 1, 0, 11, 10), ("2", 11, 0, 21, 10)]))
 }
 
-fn one_conflict(buildings: Int) -> CommandResult {
-  CommandResult {
-    stdout: "{buildings} buildings: 0 kept, 0 replaced, {buildings} queued\n"
-      + "new buildings: 0\nduplicate pairs: 0\ndrawn as several: 0\nconflicts: 1\n",
-  }
-}
-
 test "slivers don't queue a row, and stay in overlaps.csv" with scenarios {
   with_tool(() => {
     write_short_row()
     expect run_command("a b --out o --sliver {each("10", "1000000000000000000")}")
-      == CommandResult {
-        stdout: "5 buildings: 3 kept, 2 replaced, 0 queued\n"
-          + "new buildings: 1\nduplicate pairs: 2\ndrawn as several: 0\nconflicts: 0\n",
-      }
+      == Summary { buildings: 5, kept: 3, replaced: 2, new: 1, duplicates: 2 }.printed()
 
-    expect run_command("a b --out plain") == one_conflict(5)
+    expect run_command("a b --out plain") == one_conflict(5).printed()
     expect rows_in("o/overlaps.csv") == rows_in("plain/overlaps.csv")
-    expect run_command("a b --out less --sliver {each(0, 9)}") == one_conflict(5)
+    expect run_command("a b --out less --sliver {each(0, 9)}") == one_conflict(5).printed()
     expect six_files("less") == six_files("plain")
   })
 }
@@ -414,13 +409,11 @@ test "a sliver's area isn't rounded, and one volunteer may have drawn both sides
       "spur",
       layer_of_blocks([("1", 0, 0, 10, 10)]).replace("[10,0],", "[10,0],[13,0],[10,7],"),
     )
-    expect run_command("a spur --out spurred --sliver 10") == one_conflict(3)
+    expect run_command("a spur --out spurred --sliver 10") == one_conflict(3).printed()
 
     write_file("b", layer_of_blocks([("1", 0, 0, 11, 10), ("2", 10, 0, 20, 10)]))
-    expect run_command("a b --out o --sliver 10") == CommandResult {
-      stdout: "4 buildings: 2 kept, 2 replaced, 0 queued\n"
-        + "new buildings: 0\nduplicate pairs: 2\ndrawn as several: 0\nconflicts: 0\n",
-    }
+    expect run_command("a b --out o --sliver 10")
+      == Summary { buildings: 4, kept: 2, replaced: 2, duplicates: 2 }.printed()
   })
 }
 
@@ -428,7 +421,7 @@ test "a sliver between a terrace's pieces still makes it a conflict" with scenar
   with_tool(() => {
     write_file("a", layer_of_blocks([(`"terrace"`, 0, 0, 20, 10)]))
     write_file("b", layer_of_blocks([("1", 0, 0, 11, 10), ("2", 10, 0, 20, 10)]))
-    expect run_command("a b --out o --sliver 10") == one_conflict(3)
+    expect run_command("a b --out o --sliver 10") == one_conflict(3).printed()
   })
 }
 
@@ -447,10 +440,8 @@ test "a group is settled without the neighbor that it clips" with scenarios {
         + "first/mill,\nsecond/4,\n",
     )
     ran = run_command("a b --out o --sliver 10 --decisions sheet")
-    expect ran == CommandResult {
-      stdout: "6 buildings: 3 kept, 1 replaced, 2 queued\nnew buildings: 0\nduplicate pairs: 0\n"
-        + "drawn as several: 0\nconflicts: 1\nsettled by review: 1\nheld back: 0\n",
-    }
+    summary = Summary { buildings: 6, kept: 3, replaced: 1, queued: 2, conflicts: 1 }
+    expect ran == summary.printed_with_sheet(settled: 1)
 
     expect_no_work_lost(ran, "a b --sliver 10")
   })
@@ -479,8 +470,7 @@ test "first leaves another rank undecided, though the groups have joined since" 
       "rank,kind,building,x,y,decision\n1,conflict,first/a,0,0,first\n1,conflict,second/b,5,0,\n"
         + "2,conflict,first/c,14,0,\n2,conflict,second/d,19,0,\n"
     )
-    expect ran
-      == CommandResult { stdout: one_conflict(4).stdout + "settled by review: 0\nheld back: 0\n" }
+    expect ran == one_conflict(4).printed_with_sheet(settled: 0)
     expect rows_in("o/decisions.csv") == [
       "1,conflict,first/a,0,0,keep",
       "1,conflict,first/c,14,0,",
@@ -498,10 +488,7 @@ test "a choice for each rank settles a joined group, under loose headings" with 
       " Rank ,Kind,BUILDING,X, y,Decision\n7,conflict,first/a,0,0,first\n 7 ,conflict,second/b,5,0,\n"
         + "8,,,,,\n9,conflict,first/c,14,0,\n9,conflict,second/d,19,0,first\n"
     )
-    expect ran == CommandResult {
-      stdout: "4 buildings: 2 kept, 2 replaced, 0 queued\nnew buildings: 0\nduplicate pairs: 0\n"
-        + "drawn as several: 0\nconflicts: 0\nsettled by review: 1\nheld back: 0\n",
-    }
+    expect ran == Summary { buildings: 4, kept: 2, replaced: 2 }.printed_with_sheet(settled: 1)
 
     expect ids_in("o/merged.geojson") == ["first/a", "first/c"]
     expect_no_work_lost(ran)
@@ -543,10 +530,7 @@ test "a chosen building may say keep, and drop on every row drops a group" with 
         + "1,conflict,first/c,14,0,drop\n1,conflict,second/d,19,0,drop\n",
     )
     ran = run_command("a b --out o --sliver 10 --decisions sheet")
-    expect ran == CommandResult {
-      stdout: "4 buildings: 1 kept, 3 replaced, 0 queued\nnew buildings: 0\nduplicate pairs: 0\n"
-        + "drawn as several: 0\nconflicts: 0\nsettled by review: 2\nheld back: 0\n",
-    }
+    expect ran == Summary { buildings: 4, kept: 1, replaced: 3 }.printed_with_sheet(settled: 2)
 
     expect ids_in("o/merged.geojson") == ["second/b"]
     expect_no_work_lost(ran, "a b --sliver 10")
@@ -673,18 +657,18 @@ fn expected_sheet(drawn: [Sketch], reviewed: Reviewed) -> List<Text> {
   }))
 }
 
-fn expected_summary(count: Int, reviewed: Reviewed) -> Text {
+fn expected_summary(count: Int, reviewed: Reviewed) -> Summary {
   expected = reviewed.outcome
-  replaced = expected.replaced_by.size + reviewed.dropped.size
-  queued = expected.queue.sum(entry => entry.members.size)
-  """
-    {count.with_noun("building")}: {expected.kept.size} kept, {replaced} replaced, {queued} queued
-    new buildings: {expected.new.size}
-    duplicate pairs: {expected.replaced_by.size}
-    drawn as several: {expected.queue.count(entry => entry.kind == "split")}
-    conflicts: {expected.queue.count(entry => entry.kind == "conflict")}
-
-    """
+  Summary {
+    buildings: count,
+    kept: expected.kept.size,
+    replaced: expected.replaced_by.size + reviewed.dropped.size,
+    queued: expected.queue.sum(entry => entry.members.size),
+    new: expected.new.size,
+    duplicates: expected.replaced_by.size,
+    splits: expected.queue.count(entry => entry.kind == "split"),
+    conflicts: expected.queue.count(entry => entry.kind == "conflict"),
+  }
 }
 
 test "a run writes and prints all that the model expects" (
@@ -702,7 +686,7 @@ test "a run writes and prints all that the model expects" (
     write_file("one", layer_of(drawn, :first))
     write_file("two", layer_of(drawn, :second))
     expect run_command("one two -o o -t {tenths}/10 --keep {keep.name} --sliver {sliver}")
-      == CommandResult { stdout: expected_summary(drawn.size, expected) }
+      == expected_summary(drawn.size, expected).printed()
     expect_files(drawn, expected)
   })
 }
@@ -771,17 +755,10 @@ fn expect_review_as_in_model(
   }
 
   expected = street.expected_review(compared, rows)
-  warnings = expected.held_back_pairs.map(((one, other)) => {
-    "footprints: held back: {name_of(drawn, one)} and {name_of(drawn, other)} overlap, "
-      + "but both are to be kept\n"
-  })
-
-  expect ran == CommandResult {
-    stdout: expected_summary(drawn.size, expected)
-      + "settled by review: {expected.settled.size}\nheld back: {expected.held_back}\n",
-    stderr: warnings.join(""),
-  }
-
+  pairs =
+    expected.held_back_pairs.map(((one, other)) => (name_of(drawn, one), name_of(drawn, other)))
+  summary = expected_summary(drawn.size, expected)
+  expect ran == summary.printed_with_sheet(expected.settled.size, expected.held_back, pairs)
   expect_files(drawn, expected)
   expect_no_work_lost(ran, arguments)
 }
