@@ -6,13 +6,14 @@ One such group is also held back, settled, and refused, by a sheet with a row fo
 The number of buildings can be given as an argument.
 """
 import csv
-import json
 import math
 import os
 import random
 import resource
 import subprocess
 import sys
+
+from layers import feature, write_layer
 
 BUILDINGS = int(sys.argv[1]) if len(sys.argv) > 1 else 60_000
 MAX_SLOWDOWN = 15
@@ -55,9 +56,7 @@ MAPS = {
 def run(name, first, second, options=(), exit_code=0):
     """Returns the seconds of processor time that the program took. Its messages go to a file."""
     for path, rings in (("first", first), ("second", second)):
-        features = [{"type": "Feature", "geometry": {"type": "Polygon", "coordinates": [r + r[:1]]}} for r in rings]
-        with open(path, "w") as file:
-            file.write(json.dumps({"type": "FeatureCollection", "features": features}))
+        write_layer(path, [feature(ring) for ring in rings])
 
     before = resource.getrusage(resource.RUSAGE_CHILDREN).ru_utime
     command = [os.environ["PROGRAM"], "first", "second", "--out", name, *options]

@@ -5,10 +5,11 @@ The number of houses can be given as an argument.
 """
 import csv
 import filecmp
-import json
 import os
 import subprocess
 import sys
+
+from layers import feature, read_layer, write_layer
 
 HOUSES = int(sys.argv[1]) if len(sys.argv) > 1 else 30_000
 MISSED = range(5, HOUSES, 10)
@@ -18,17 +19,15 @@ def write_row(path, numbers, shift):
     features = []
     for number in numbers:
         x = number * 1000 + shift
-        ring = [(x, 0), (x + 1000, 0), (x + 1003, 1000), (x + 3, 1000), (x, 0)]
-        features.append({"type": "Feature", "id": number, "geometry": {"type": "Polygon", "coordinates": [ring]}})
-    with open(path, "w") as file:
-        file.write(json.dumps({"type": "FeatureCollection", "features": features}))
+        features.append(feature([(x, 0), (x + 1000, 0), (x + 1003, 1000), (x + 3, 1000)], id=number))
+    write_layer(path, features)
 
 
 def run(folder, *options, without_sliver="plain"):
     """Returns the queued groups, and the number of pairs that were named for holding some back."""
     command = [os.environ["PROGRAM"], "first", "second", "--out", folder, *options]
     ran = subprocess.run(command, check=True, capture_output=True)
-    merged = {feature["id"] for feature in json.load(open(f"{folder}/merged.geojson"))["features"]}
+    merged = {building["id"] for building in read_layer(f"{folder}/merged.geojson")}
     queue = [row["buildings"].split() for row in csv.DictReader(open(f"{folder}/queue.csv"))]
     ranks = {name: rank for rank, names in enumerate(queue) for name in names}
 

@@ -8,12 +8,13 @@ The number of plots can be given as an argument.
 import csv
 import filecmp
 import itertools
-import json
 import os
 import random
 import subprocess
 import sys
 from fractions import Fraction
+
+from layers import feature, read_layer, write_layer
 
 PLOTS = int(sys.argv[1]) if len(sys.argv) > 1 else 50_000
 EAST, NORTH = 50_000_000_000, 4_200_000_000  # Far from the origin, as real grids are.
@@ -75,14 +76,9 @@ for plot in range(PLOTS):
                 expected[name] = ("merged", None)
 
 for source in ("first", "second"):
-    features = [
-        {"type": "Feature", "id": name.split("/")[1], "geometry": {"type": "Polygon", "coordinates": [ring + ring[:1]]}}
-        for name, ring in rings.items()
-        if name.startswith(source)
-    ]
+    features = [feature(ring, id=name.split("/")[1]) for name, ring in rings.items() if name.startswith(source)]
     rng.shuffle(features)
-    with open(source, "w") as file:
-        file.write(json.dumps({"type": "FeatureCollection", "features": features}))
+    write_layer(source, features)
 
 
 def run(folder, *options):
@@ -90,10 +86,10 @@ def run(folder, *options):
     subprocess.run([os.environ["PROGRAM"], "first", "second", "--out", folder, *options], check=True)
     found = {}
     for layer in ("merged", "replaced", "queued"):
-        for feature in json.load(open(f"{folder}/{layer}.geojson"))["features"]:
-            name, labels = feature["id"], feature["properties"]
+        for building in read_layer(f"{folder}/{layer}.geojson"):
+            name, labels = building["id"], building["properties"]
             assert name not in found, f"{name} appears twice"
-            assert list(map(tuple, feature["geometry"]["coordinates"][0][:-1])) == rings[name], name
+            assert list(map(tuple, building["geometry"]["coordinates"][0][:-1])) == rings[name], name
             found[name] = (layer, labels.get("review_kind") or labels.get("review_replaced_by"))
     return found
 
