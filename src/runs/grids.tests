@@ -1,7 +1,7 @@
 // Files that name their grids by `crs` members.
 import json
 import server/scenarios { run_command, write_file }
-import /src/geojson { collection, feature_with }
+import /src/geojson { collection, feature, feature_with }
 import /src/main { ana, with_tool }
 import ./helpers { contents_of, refusal }
 
@@ -93,5 +93,15 @@ test "wherever two grids are named, the run is refused, and one grid is passed o
       expect json.parse(contents_of("o/merged.geojson")).at("crs").json()
         == named_crs(Crs.short.written)
     }
+  })
+}
+
+test "the same outline in two zones is refused, and isn't a duplicate" with scenarios {
+  square = feature("", "[[[0,0],[10,0],[10,10],[0,10],[0,0]]]")
+  with_tool(() => {
+    write_file("a", collection([square], crs: named_crs("EPSG:32736")))
+    write_file("b", collection([square], crs: named_crs("urn:ogc:def:crs:EPSG::32737")))
+    expect run_command("a b --out o")
+      == refusal(1, ["the files have different crs members, so they aren't on one grid"])
   })
 }

@@ -1,6 +1,6 @@
 // The volunteers' files, and what's said of faulty ones.
 import server/scenarios { read_file, run_command, write_file }
-import /src/geojson { layer_of_blocks }
+import /src/geojson { collection, feature, layer_of_blocks }
 import /src/main { ana, with_tool }
 import ./helpers { ids_in, refusal }
 
@@ -35,5 +35,16 @@ test "a repeated property is listed with its building, beside the other faults" 
       "a: building flat: the outline encloses no ground",
     ])
     expect read_file("o/merged.geojson") is none
+  })
+}
+
+test "a faulty outline in the second file alone refuses the run" with scenarios {
+  with_tool(() => {
+    write_file("a", layer_of_blocks([(`"a"`, 0, 0, 10, 10)]))
+    write_file("b", collection([
+      feature(`"id":"bowtie",`, "[[[0,0],[10,10],[10,0],[0,10],[0,0]]]"),
+    ]))
+    expect run_command("a b --out o")
+      == refusal(1, ["b: building bowtie: the outline crosses itself"])
   })
 }

@@ -16,6 +16,16 @@ test "nothing is overwritten" with scenarios {
   })
 }
 
+test "a folder that holds only a queue is left as it was" with scenarios {
+  with_tool(() => {
+    main_host().edit_disk(disk => { disk.folders["o"] = true })
+    write_file("o/queue.csv", "half reviewed\n")
+    expect run_command("ana ben --out o") == refusal(3, ["can't save o: it already exists"])
+    expect read_file("o/queue.csv") == "half reviewed\n"
+    expect read_file("o/merged.geojson") is none
+  })
+}
+
 test "the folder may be an empty one, but its parent has to exist" with scenarios {
   with_tool(() => {
     main_host().edit_disk(disk => { disk.folders["empty"] = true })

@@ -2,7 +2,9 @@
 import server/scenarios { run_command, write_file }
 import /src/geojson { layer_of_blocks }
 import /src/main { with_tool }
-import ./helpers { expect_no_work_lost, refusal, rows_in, run_with_sheet, six_files }
+import ./helpers {
+  expect_no_work_lost, refusal, rows_in, run_with_sheet, six_files, write_four_houses,
+}
 import ./summaries { Summary, one_conflict }
 
 // The second volunteer traced the row a little to one side, and missed its last house.
@@ -82,5 +84,26 @@ test "a decision is refused once --sliver has taken its building out of the queu
     expect run_command("a b --out later --sliver 10 --decisions sheet") == refusal(1, [
       "sheet: row 2 (first/h3): the building isn't queued, so it can't have a decision",
     ])
+  })
+}
+
+test "a sliver that --keep second would merge queues only its own two groups" with scenarios {
+  with_tool(() => {
+    write_short_row()
+    summary = Summary { buildings: 5, kept: 1, replaced: 1, queued: 3, duplicates: 1, conflicts: 1 }
+    expect run_command("a b --out o --sliver 10 --keep second") == summary.printed()
+  })
+}
+
+test "a sliver that holds back two groups is named once" with scenarios {
+  with_tool(() => {
+    write_four_houses()
+    write_file(
+      "sheet",
+      "building,decision\nfirst/a,drop\nsecond/b,keep\nfirst/c,keep\nsecond/d,drop\n",
+    )
+    summary = Summary { buildings: 4, queued: 4, conflicts: 2 }
+    expect run_command("a b --out o --sliver 10 --decisions sheet")
+      == summary.printed_with_sheet(settled: 0, held_back: 2, pairs: [("first/c", "second/b")])
   })
 }
