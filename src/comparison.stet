@@ -272,6 +272,7 @@ fn rank(edit queue: List<Dispute>) {
         }
       }
     } by {
+      // That holds of any three fractions.
       fraction.order_has_no_gap(c.disputed, a.disputed, b.disputed)
     }
   }

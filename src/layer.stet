@@ -46,8 +46,7 @@ pub data BadLayer { problems: List<Text> }
 data Features { buildings: List<Building>, problems: List<Text> }
 
 // `buildings` has one building for each feature in the file, and no two have the same id. No key
-// in the file is repeated: `are_made_from` says so of each feature, so they're left out of the
-// rest.
+// in the file is repeated, either outside the features or, as `are_made_from` says, inside one.
 pub spec fn are_read_from(contents: [u8], source: Source, buildings: [Building]) -> Bool {
   opaque
   json.parse_with(contents, json_options) returns document
